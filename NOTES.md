@@ -1,0 +1,22 @@
+# Notes
+
+## Open questions
+- **What does a note look like?** SPEC.md gives no syntax, and there are no samples. A note here is
+  32 hex digits, a colon, and the widths with commas between them. Lane 0 is the lowest bits.
+- **What is a report?** Here it's one note on each line, with no register names or free text. Any
+  other line is rejected, since passing it on could share a damaged note unredacted.
+- **Should redaction clear the bits above the last lane,** when the widths add up to less than 128?
+  They're in no lane, so no mask picks them, and they're kept. To hide them, give them a lane.
+- **What if a mask picks a lane that the layout doesn't have?** It's rejected, since the mask was
+  probably meant for another layout, and would leave the secret in place.
+
+## Rules that must always hold
+1. A lane that I read is exactly its bits of the register, even if it crosses the middle.
+2. If I read a lane and write the same value back, the register is unchanged. Writing a lane never
+   changes another.
+3. Redaction clears every bit of the lanes that I picked, so nothing of them is shared.
+4. Redaction changes no bit of any other lane.
+5. If I encode a register and decode the note, I get the same register and layout.
+6. A layout of more than 128 bits, or a note with malformed hex, is rejected, and I'm told the first
+   lane or character that's wrong.
+7. No note, however damaged, crashes my debugger.
