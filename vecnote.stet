@@ -4,3 +4,13 @@ pub module
 
 must be proved
 must not panic
+
+import ./bits
+import ./layout
+import ./problem
+
+pub type LaneCount = layout.LaneCount
+
+pub type Field = bits.Field
+pub type Layout = layout.Layout
+pub type Problem = problem.Problem
