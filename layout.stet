@@ -50,6 +50,7 @@ pub fn Layout.new(widths: [Int]) -> Layout fails Problem {
         0 <= lane < widths.size and is_layout(widths[..lane]) and not (1 <= widths[lane] <= 64)
       :too_wide(lane) =>
         0 <= lane < widths.size and is_layout(widths[..lane]) and widths[..lane + 1].sum() > 128
+      else => false
     }
   }
 
@@ -106,6 +107,7 @@ proof fn edges_are_sums(layout: Layout) {
   claim is_layout(layout.width_list())
 }
 
+// No bit is in two lanes.
 pub proof fn lanes_are_apart(layout: Layout) {
   claim every a in 0..layout.lane_count {
     every b in a + 1..layout.lane_count {

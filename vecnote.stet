@@ -7,10 +7,12 @@ must not panic
 
 import ./bits
 import ./layout
+import ./note
 import ./problem
 
 pub type LaneCount = layout.LaneCount
 
 pub type Field = bits.Field
 pub type Layout = layout.Layout
+pub type Note = note.Note
 pub type Problem = problem.Problem

@@ -1,0 +1,84 @@
+// A register with its layout, and the calls that read and write its lanes.
+
+import u128 { U128 }
+import ./bits { bit }
+import ./layout { Layout, lanes_are_apart }
+import ./problem { Problem }
+
+pub data Note { register: U128, layout: Layout }
+
+// Makes a note from one value for each lane. Any bits above the last lane are zero.
+pub fn Note.from_lanes(layout: Layout, values: [u64]) -> Note fails Problem {
+  claim succeeds
+    == (values.size == layout.lane_count
+      and every lane, value in values { value < 1 << layout.field(lane).width })
+  claim if succeeds { result.layout == layout and result.lanes() == values }
+
+  if values.size != layout.lane_count { fail :wrong_value_count(layout.lane_count) }
+  var note = Note { register: u128.zero, layout }
+  for lane, value in values {
+    invariant note.layout == layout
+    invariant every done in 0..lane { note.value_of(done) == values[done] }
+
+    note.set_lane(lane, value)
+  }
+
+  note
+}
+
+// The value of each lane, starting with lane 0.
+pub fn Note.lanes(self) -> List<u64> {
+  claim result.size == @layout.lane_count
+  claim every lane, value in result { value == @value_of(lane) }
+
+  List.filled_by(@layout.lane_count, lane => @value_of(lane))
+}
+
+// The value of one lane.
+pub fn Note.lane(self, lane: Int) -> u64 fails Problem {
+  claim succeeds == (0 <= lane < @layout.lane_count)
+  claim if succeeds { result == @value_of(lane) }
+
+  if lane < 0 or lane >= @layout.lane_count { fail :no_such_lane(lane) }
+  @value_of(lane)
+}
+
+// Replaces one lane's value. One that's too large is rejected, and not cut to fit.
+pub fn Note.set_lane(edit self, lane: Int, value: u64) fails Problem {
+  claim succeeds == (0 <= lane < @layout.lane_count and value < 1 << @layout.field(lane).width)
+  claim @layout == old @layout
+  claim if fails { self == old self }
+  claim if succeeds { @value_of(lane) == value }
+
+  // Writing back the value that was read changes nothing.
+  claim if succeeds and value == (old self).value_of(lane) { self == old self }
+
+  // No bit outside the lane changes, so neither does any other lane.
+  claim if succeeds {
+    every k in 0..128 {
+      @layout.field(lane).covers(k) or bit(@register, k) == bit(old @register, k)
+    }
+  }
+
+  claim every other in 0..@layout.lane_count {
+    other == lane or @value_of(other) == (old self).value_of(other)
+  }
+
+  if lane < 0 or lane >= @layout.lane_count { fail :no_such_lane(lane) }
+  field = @layout.field(lane)
+  if value > field.max_value() { fail :value_too_large(lane) }
+  proof lanes_are_apart(@layout)
+  @register = bits.insert(@register, field, value)
+}
+
+fn Note.value_of(self, lane: Int) -> u64 {
+  require 0 <= lane < @layout.lane_count
+
+  // A lane's value is the register's bits, from where the widths before it add up to.
+  spec widths = @layout.width_list()
+  claim every k in 0..64 {
+    has_bit(result, k) == (k < widths[lane] and bit(@register, widths[..lane].sum() + k))
+  }
+
+  bits.extract(@register, @layout.field(lane))
+}

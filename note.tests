@@ -1,0 +1,60 @@
+import ./samples { Width, is_set, sample_note, widths_that_fit }
+
+test "the lanes of a register, worked by hand" {
+  note = sample_note()
+  expect note.lanes() == [0x54_3210, 0xba_9876, 0x89ab_cdef_fedc, 0x0123_4567]
+  expect note.lane(2) == 0x89ab_cdef_fedc
+  expect Note.from_lanes(note.layout, note.lanes()) == note
+}
+
+test "writing a lane that crosses the middle changes both halves" {
+  var note = sample_note()
+  note.set_lane(2, 0x1122_3344_5566)
+  expect note.register == U128 { high: 0x0123_4567_1122_3344, low: 0x5566_ba98_7654_3210 }
+}
+
+test "a lane that the layout doesn't have is rejected" {
+  var note = sample_note()
+  lane = each(-1, 4, 128, Int.max_value())
+  expect note.lane(lane) fails Problem.no_such_lane(lane)
+  expect note.set_lane(lane, 0) fails Problem.no_such_lane(lane)
+  expect note == sample_note()
+}
+
+test "a value that's too large is rejected, and changes nothing" {
+  var note = sample_note()
+  expect note.set_lane(1, 0x100_0000) fails :value_too_large(1)
+  expect note == sample_note()
+  expect Note.from_lanes(Layout([64, 1]), [u64.max_value(), 2]) fails :value_too_large(1)
+}
+
+test "a note needs one value for each lane" {
+  expect Note.from_lanes(Layout([8, 8]), [1]) fails :wrong_value_count(2)
+  expect Note.from_lanes(Layout([8, 8]), [1, 2, 3]) fails :wrong_value_count(2)
+}
+
+test "a note that's made from lanes has zeros above the last one" {
+  expect Note.from_lanes(Layout([4, 8]), [0xa, 0xbc]).register == U128 { low: 0xbca }
+}
+
+test "the messages say what's wrong with a lane" {
+  expect "{Problem.no_such_lane(4)}" == "the layout has no lane 4"
+  expect "{Problem.value_too_large(1)}" == "the value is too large for lane 1"
+  expect "{Problem.wrong_value_count(2)}" == "the layout needs 2 values"
+}
+
+test "lanes match a model that reads a bit at a time" (register: U128, drawn: List<Width>) {
+  widths = widths_that_fit(drawn)
+  var note = Note { register, layout: Layout(widths) }, start = 0
+  for lane, width in widths {
+    var expected = u64(0)
+    for k in 0..width {
+      if is_set(register, start + k) { expected |= u64(1) << k }
+    }
+
+    expect note.lane(lane) == expected
+    note.set_lane(lane, expected)
+    expect note.register == register
+    start += width
+  }
+}
