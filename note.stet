@@ -1,8 +1,9 @@
-// A register with its layout, and the calls that read and write its lanes.
+// A register with its layout, and the calls that read, write and redact its lanes.
 
 import u128 { U128 }
 import ./bits { bit }
 import ./layout { Layout, lanes_are_apart }
+import ./mask { LaneMask }
 import ./problem { Problem }
 
 pub data Note { register: U128, layout: Layout }
@@ -69,6 +70,65 @@ pub fn Note.set_lane(edit self, lane: Int, value: u64) fails Problem {
   if value > field.max_value() { fail :value_too_large(lane) }
   proof lanes_are_apart(@layout)
   @register = bits.insert(@register, field, value)
+}
+
+// Blanks the lanes that the mask picks. A mask that picks a lane which isn't there is rejected,
+// since it was probably meant for another layout, and would leave the secret in place.
+pub fn Note.redact(edit self, mask: LaneMask) fails Problem {
+  claim succeeds == every lane in @layout.lane_count..128 { not mask.picks(lane) }
+  claim if succeeds { @is_redaction_of(old self, mask) } else { self == old self }
+
+  // No bit is set, and the only ones that are cleared are all those of the picked lanes.
+  claim if succeeds {
+    every k in 0..128 {
+      bit(@register, k) == (bit(old @register, k) and not is_picked(@layout, mask, k))
+    }
+  }
+
+  if mask.first_from(@layout.lane_count) is some(lane) { fail :no_such_lane(lane) }
+  for lane in 0..@layout.lane_count {
+    invariant every k in 0..128 {
+      bit(@register, k)
+        == (bit(old @register, k)
+          and not any done in 0..lane { mask.picks(done) and @layout.field(done).covers(k) })
+    }
+
+    invariant @layout == old @layout
+    invariant every other in 0..@layout.lane_count {
+      @value_of(other)
+        == if other < lane and mask.picks(other) { 0 } else { (old self).value_of(other) }
+    }
+
+    if mask.picks(lane) { @clear_lane(lane) }
+  }
+}
+
+fn Note.clear_lane(edit self, lane: Int) {
+  require 0 <= lane < @layout.lane_count
+
+  claim @layout == old @layout
+  claim every k in 0..128 {
+    bit(@register, k) == (bit(old @register, k) and not @layout.field(lane).covers(k))
+  }
+
+  claim every other in 0..@layout.lane_count {
+    @value_of(other) == if other == lane { 0 } else { (old self).value_of(other) }
+  }
+
+  proof lanes_are_apart(@layout)
+  @register = bits.clear(@register, @layout.field(lane))
+}
+
+// Whether bit k of the register is in a lane that the mask picks.
+pub spec fn is_picked(layout: Layout, mask: LaneMask, k: Int) -> Bool {
+  any lane in 0..layout.lane_count { mask.picks(lane) and layout.field(lane).covers(k) }
+}
+
+// Whether the picked lanes read as zero, and the others as they do in the original.
+pub spec fn Note.is_redaction_of(self, original: Note, mask: LaneMask) -> Bool {
+  @layout == original.layout and every lane in 0..@layout.lane_count {
+    @value_of(lane) == if mask.picks(lane) { 0 } else { original.value_of(lane) }
+  }
 }
 
 fn Note.value_of(self, lane: Int) -> u64 {

@@ -58,3 +58,49 @@ test "lanes match a model that reads a bit at a time" (register: U128, drawn: Li
     start += width
   }
 }
+
+test "redacting a lane that crosses the middle clears it in both halves" {
+  var note = sample_note()
+  note.redact(LaneMask([2]))
+  expect note.register == U128 { high: 0x0123_4567_0000_0000, low: 0x0000_ba98_7654_3210 }
+}
+
+test "redaction keeps the bits above the last lane" {
+  var note = Note { register: u128.max_value, layout: Layout([48, 48]) }
+  note.redact(LaneMask([0, 1]))
+  expect note.register == U128 { high: 0xffff_ffff_0000_0000 }
+}
+
+test "each of 128 lanes can be redacted" {
+  lane = each(0..128)
+  var note = Note { register: u128.max_value, layout: Layout(List.filled(128, 1)) }
+  note.redact(LaneMask([lane]))
+  expect note.register.bit_not() == U128 { low: 1 }.shl(lane)
+}
+
+test "a mask for another layout is rejected, and changes nothing" {
+  var note = sample_note()
+  expect note.redact(LaneMask([0, 4, 9])) fails :no_such_lane(4)
+  expect note.redact(LaneMask([127])) fails :no_such_lane(127)
+  expect note == sample_note()
+}
+
+test "redaction matches a model that goes a bit at a time" (
+  register: U128,
+  drawn: List<Width>,
+  choices: U128,
+) {
+  widths = widths_that_fit(drawn)
+  var picked = List<Int>(), is_hidden = List<Bool>()
+  for lane, width in widths {
+    if is_set(choices, lane) { picked.push(lane) }
+    is_hidden.grow_by(width, is_set(choices, lane))
+  }
+
+  is_hidden.grow_to(128, false)
+  var note = Note { register, layout: Layout(widths) }
+  note.redact(LaneMask(picked))
+  for k in 0..128 {
+    expect is_set(note.register, k) == (is_set(register, k) and not is_hidden[k])
+  }
+}

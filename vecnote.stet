@@ -7,12 +7,14 @@ must not panic
 
 import ./bits
 import ./layout
+import ./mask
 import ./note
 import ./problem
 
 pub type LaneCount = layout.LaneCount
 
 pub type Field = bits.Field
+pub type LaneMask = mask.LaneMask
 pub type Layout = layout.Layout
 pub type Note = note.Note
 pub type Problem = problem.Problem

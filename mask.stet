@@ -1,0 +1,45 @@
+// A choice of lanes.
+
+import u128 { U128 }
+import ./bits { Field, bit, register_width }
+import ./problem { Problem }
+
+// Bit i picks lane i. This has its own type so that it can't be mistaken for a register.
+pub data LaneMask { bits: U128 }
+
+// Makes a mask that picks the given lanes, which may be in any order.
+pub fn LaneMask.new(lanes: [Int]) -> LaneMask fails Problem {
+  claim succeeds == every lane in lanes { 0 <= lane < 128 }
+  claim if succeeds {
+    every lane in 0..128 { result.picks(lane) == lanes.has(lane) }
+  }
+
+  var picked = u128.zero
+  for at, lane in lanes {
+    invariant every k in 0..128 { bit(picked, k) == lanes[..at].has(k) }
+
+    if lane < 0 or lane >= register_width { fail :no_such_lane(lane) }
+    picked = bits.insert(picked, Field { start: lane, width: 1 }, 1)
+  }
+
+  LaneMask { bits: picked }
+}
+
+pub fn LaneMask.picks(self, lane: Int) -> Bool {
+  claim result == (0 <= lane < 128 and bit(@bits, lane))
+
+  0 <= lane < register_width and bits.extract(@bits, Field { start: lane, width: 1 }) == 1
+}
+
+// The first lane that the mask picks at `start` or above, if there is one.
+pub fn LaneMask.first_from(self, start: Int) -> Int? {
+  require 0 <= start <= register_width
+
+  claim if result is some(lane) { start <= lane and @picks(lane) }
+  claim every lane in start..(result else 128) { not @picks(lane) }
+
+  rest = @bits.shr(start)
+  prove every k in start..128 { bit(rest, k - start) == bit(@bits, k) }
+  prove every k in 0..rest.trailing_zeros() { not bit(rest, k) }
+  if rest == u128.zero { none } else { start + rest.trailing_zeros() }
+}
