@@ -1,20 +1,27 @@
 // Decodes, encodes and redacts notes that record a 128-bit vector register and its lanes.
+//
+// A note is the register as 32 hex digits, highest first, then a colon, and then the lanes' widths
+// in bits. Lane 0 comes first in that list, and is the register's lowest bits.
+//
+//     0123456789abcdeffedcba9876543210:24,24,48,32
 
 pub module
+
+part encode
 
 must be proved
 must not panic
 
+import codec
 import ./bits
-import ./layout
-import ./mask
-import ./note
-import ./problem
-
-pub type LaneCount = layout.LaneCount
+import ./layout as layouts
+import ./mask as masks
+import ./note as notes
+import ./problem as problems
 
 pub type Field = bits.Field
-pub type LaneMask = mask.LaneMask
-pub type Layout = layout.Layout
-pub type Note = note.Note
-pub type Problem = problem.Problem
+pub type LaneCount = layouts.LaneCount
+pub type LaneMask = masks.LaneMask
+pub type Layout = layouts.Layout
+pub type Note = notes.Note
+pub type Problem = problems.Problem
