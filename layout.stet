@@ -32,6 +32,17 @@ pub spec fn is_layout(widths: [Int]) -> Bool {
   (every width in widths { 1 <= width <= 64 }) and widths.sum() <= 128
 }
 
+// Whether the problem names the first lane that's wrong, and says what's wrong with it.
+pub spec fn is_first_problem(widths: [Int], problem: Problem) -> Bool {
+  match problem {
+    :bad_width(lane) =>
+      0 <= lane < widths.size and is_layout(widths[..lane]) and not (1 <= widths[lane] <= 64)
+    :too_wide(lane) =>
+      0 <= lane < widths.size and is_layout(widths[..lane]) and widths[..lane + 1].sum() > 128
+    else => false
+  }
+}
+
 pub fn empty() -> Layout {
   claim result.width_list() == []
 
@@ -42,17 +53,7 @@ pub fn empty() -> Layout {
 pub fn Layout.new(widths: [Int]) -> Layout fails Problem {
   claim succeeds == is_layout(widths)
   claim if succeeds { result.width_list() == widths }
-
-  // A failure names the first lane that's wrong.
-  claim if fails problem {
-    match problem {
-      :bad_width(lane) =>
-        0 <= lane < widths.size and is_layout(widths[..lane]) and not (1 <= widths[lane] <= 64)
-      :too_wide(lane) =>
-        0 <= lane < widths.size and is_layout(widths[..lane]) and widths[..lane + 1].sum() > 128
-      else => false
-    }
-  }
+  claim if fails problem { is_first_problem(widths, problem) }
 
   var layout = empty()
   for lane, width in widths {

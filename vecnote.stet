@@ -7,12 +7,13 @@
 
 pub module
 
-part encode
+part decode, encode
 
 must be proved
 must not panic
 
 import codec
+import u128 { U128 }
 import ./bits
 import ./layout as layouts
 import ./mask as masks

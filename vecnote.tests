@@ -1,6 +1,6 @@
-import u128 { U128 }
 import ./samples { sample_note }
 
+const sample_hex = "0123456789abcdeffedcba9876543210"
 const sample_text = "0123456789abcdeffedcba9876543210:24,24,48,32"
 
 test "the format, worked by hand" { expect encode(sample_note()) == sample_text }
@@ -9,4 +9,56 @@ test "a register always takes 32 digits, and a layout may have no lanes" {
   expect encode(Note { register: U128 { low: 0xa }, layout: Layout([]) })
     == "0000000000000000000000000000000a:"
   expect encode(Note.from_lanes(Layout([4, 64]), [1, 2])) == "00000000000000000000000000000021:4,64"
+}
+
+test "upper-case hex, leading zeros in a width, and an empty layout are accepted" {
+  expect decode("0123456789ABCDEFfedcba9876543210:024,24,0048,32") == sample_note()
+  expect decode("{sample_hex}:").layout == Layout([])
+}
+
+test "every byte that isn't a hex digit is rejected with its position" {
+  for at in 0..32 {
+    for byte in 0..256 {
+      var text = copy sample_text.bytes
+      text[at] = u8(byte)
+      if "0123456789abcdefABCDEF".bytes.has(u8(byte)) {
+        expect encode(decode(text)).bytes == text.lower_ascii()
+      } else {
+        expect decode(text) fails Problem.bad_hex(at)
+      }
+    }
+  }
+}
+
+test "hex that's too short or too long is rejected with its position" {
+  for size in 0..=32 {
+    expect decode(sample_text[..size]) fails Problem.bad_hex(size)
+  }
+
+  expect decode("abc:8") fails :bad_hex(3)
+  expect decode("0{sample_text}") fails :bad_hex(32)
+  expect decode("0x{sample_text}") fails :bad_hex(1)
+  expect decode("01é{sample_text}") fails :bad_hex(2)
+}
+
+test "a malformed list of widths is rejected with its position" {
+  expect decode("{sample_hex}:,8") fails :bad_layout(33)
+  expect decode("{sample_hex}:-8") fails :bad_layout(33)
+  expect decode("{sample_hex}:8;8") fails :bad_layout(34)
+  expect decode("{sample_hex}:8\n") fails :bad_layout(34)
+  expect decode("{sample_hex}:8,,8") fails :bad_layout(35)
+  expect decode("{sample_hex}:8, 8") fails :bad_layout(35)
+  expect decode("{sample_hex}:8,") fails :bad_layout(35)
+}
+
+test "widths that don't make a layout are rejected with the first wrong lane" {
+  expect decode("{sample_hex}:8,{each("0", "65", "640", "9".repeat(40))},8") fails :bad_width(1)
+  expect decode("{sample_hex}:48,48,48,0") fails :too_wide(2)
+  expect decode("{sample_hex}:{"1,".repeat(128)}1") fails :too_wide(128)
+}
+
+test "the messages name the position" {
+  expect "{Problem.bad_hex(5)}" == "malformed hex at position 5: expected 32 hex digits and a colon"
+  expect "{Problem.bad_layout(35)}"
+    == "malformed layout at position 35: expected widths such as 24,48"
 }

@@ -1,0 +1,132 @@
+// Reads a note from text.
+
+part of vecnote
+
+const hex_size = 32
+
+// Reads one note, which has no line ending. Its hex may be in either case. A failure is about the
+// first thing that's wrong, reading from the left.
+pub fn decode(text: [u8]) -> Note fails Problem {
+  claim never allocates
+
+  claim succeeds
+    == (has_hex(text) and listed_widths(text[33..]) is some(widths) and layouts.is_layout(widths))
+  claim if succeeds {
+    is_hex_of(text, result.register) and listed_widths(text[33..]) == result.layout.width_list()
+  }
+
+  claim if not has_hex(text) and fails problem { is_first_bad_hex(text, problem) }
+  claim if has_hex(text) and listed_widths(text[33..]) is some(widths) {
+    if fails problem { layouts.is_first_problem(widths, problem) }
+  }
+
+  register = read_register(text)
+  if text.get(hex_size) != ':' { fail :bad_hex(hex_size) }
+  Note { register, layout: read_layout(text, hex_size + 1) }
+}
+
+fn read_register(text: [u8]) -> U128 fails Problem {
+  claim succeeds == (text.size >= 32 and every at in 0..32 { digit_of(text[at]) < 16 })
+  claim if succeeds { is_hex_of(text, result) }
+  claim if fails problem { is_first_bad_hex(text, problem) }
+
+  var bytes = [u8(0); 16]
+  for i in 0..16 {
+    invariant 2 * i <= text.size and every at in 0..2 * i { digit_of(text[at]) < 16 }
+    invariant every done in 0..i { bytes[done] == byte_at(text, done) }
+
+    bytes[i] = u8(hex_digit(text, 2 * i) * 16 + hex_digit(text, 2 * i + 1))
+  }
+
+  U128 { high: bytes.load_be64(0), low: bytes.load_be64(8) }
+}
+
+inline fn hex_digit(text: [u8], at: Size) -> Int fails Problem {
+  byte = text.get(at) else fail :bad_hex(at)
+  byte.to_digit(16) else fail :bad_hex(at)
+}
+
+// Reads the widths from `start` to the end of the text.
+fn read_layout(text: [u8], start: Size) -> Layout fails Problem {
+  require start <= text.size
+
+  spec listed = listed_widths(text[start..])
+  claim succeeds == (listed is some(widths) and layouts.is_layout(widths))
+  claim if succeeds { listed == result.width_list() }
+  claim if listed is some(widths) and fails problem { layouts.is_first_problem(widths, problem) }
+
+  var layout = layouts.empty()
+  if start == text.size { return layout }
+
+  var width: Int? = none
+  for at in start..text.size {
+    invariant if width is some(so_far) { 0 <= so_far <= 64 }
+    invariant listed
+      == if widths_after(width, text[at..]) is some(rest) {
+        some(layout.width_list() + rest)
+      } else {
+        none
+      }
+
+    if text[at].to_digit(10) is some(digit) {
+      longer = (width else 0) * 10 + digit
+
+      // Stopping here keeps a long run of digits from overflowing.
+      if longer > bits.max_width { fail :bad_width(layout.lane_count) }
+      width = longer
+    } else {
+      if text[at] != ',' { fail :bad_layout(at) }
+      layout.add_lane(width else fail :bad_layout(at))
+      width = none
+    }
+  }
+
+  layout.add_lane(width else fail :bad_layout(text.size))
+  layout
+}
+
+// Whether the text begins with 32 hex digits and a colon.
+spec fn has_hex(text: [u8]) -> Bool {
+  text.size >= 33 and (every at in 0..32 { digit_of(text[at]) < 16 }) and text[32] == ':'
+}
+
+// Whether the problem names the first position at which the text departs from that.
+spec fn is_first_bad_hex(text: [u8], problem: Problem) -> Bool {
+  problem is :bad_hex(first)
+    and 0 <= first <= min(32, text.size)
+    and (every at in 0..first { digit_of(text[at]) < 16 })
+    and (first == text.size
+      or if first < 32 { digit_of(text[first]) >= 16 } else { text[32] != ':' })
+}
+
+// Whether the text begins with the register's bytes in hex, highest first.
+spec fn is_hex_of(text: [u8], register: U128) -> Bool {
+  text.size >= 32 and every i in 0..16 { register.be_bytes()[i] == byte_at(text, i) }
+}
+
+spec fn byte_at(text: [u8], i: Int) -> Int {
+  require 0 <= i, 2 * i + 1 < text.size
+
+  digit_of(text[2 * i]) * 16 + digit_of(text[2 * i + 1])
+}
+
+// The numbers in a list of decimals with commas between them, or none if the text isn't one.
+spec fn listed_widths(text: [u8]) -> List<Int>? {
+  if text.size == 0 { [] } else { widths_after(none, text) }
+}
+
+// The same for the rest of a list, where `so_far` is the value of any digits just before it.
+spec fn widths_after(so_far: Int?, text: [u8]) -> List<Int>? {
+  require (so_far else 0) >= 0
+  decreases text.size
+
+  claim if result is some(widths) { widths.size > 0 and widths[0] >= (so_far else 0) }
+
+  if text.size == 0 { return [try so_far] }
+  if '0' <= text[0] <= '9' {
+    return widths_after((so_far else 0) * 10 + text[0] - '0', text[1..])
+  }
+
+  if text[0] != ',' { return none }
+  [try so_far] + try widths_after(none, text[1..])
+}
