@@ -7,7 +7,7 @@
 
 pub module
 
-part decode, encode
+part decode, encode, proofs/round_trip
 
 must be proved
 must not panic

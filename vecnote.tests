@@ -1,4 +1,4 @@
-import ./samples { sample_note }
+import ./samples { Width, sample_note, widths_that_fit }
 
 const sample_hex = "0123456789abcdeffedcba9876543210"
 const sample_text = "0123456789abcdeffedcba9876543210:24,24,48,32"
@@ -61,4 +61,14 @@ test "the messages name the position" {
   expect "{Problem.bad_hex(5)}" == "malformed hex at position 5: expected 32 hex digits and a colon"
   expect "{Problem.bad_layout(35)}"
     == "malformed layout at position 35: expected widths such as 24,48"
+}
+
+test "decoding undoes encoding" (register: U128, drawn: List<Width>) {
+  note = Note { register, layout: Layout(widths_that_fit(drawn)) }
+  expect decode(encode(note)) == note
+}
+
+test "the longest note reads back" {
+  note = Note { register: u128.max_value, layout: Layout(List.filled(128, 1)) }
+  expect encode(note).size == 288 and decode(encode(note)) == note
 }
