@@ -7,7 +7,7 @@
 
 pub module
 
-part decode, encode, proofs/round_trip
+part decode, encode, report, proofs/round_trip
 
 must be proved
 must not panic

@@ -72,3 +72,47 @@ test "the longest note reads back" {
   note = Note { register: u128.max_value, layout: Layout(List.filled(128, 1)) }
   expect encode(note).size == 288 and decode(encode(note)) == note
 }
+
+test "a report has the picked lanes blanked in every note, by that note's own layout" {
+  report = "{sample_text}\n{"f".repeat(32)}:60,2,4\n"
+  expect redact_report(report, LaneMask([0, 2])) == """
+    01234567000000000000ba9876000000:24,24,48,32
+    fffffffffffffffc3000000000000000:60,2,4
+
+    """
+}
+
+test "a report keeps its line numbers, and gets lower-case hex and LF endings" {
+  report = "\u{feff}{sample_text.upper_ascii()}\r\n \r\n{sample_text}"
+  expect redact_report(report, LaneMask([])) == "{sample_text}\n\n{sample_text}\n"
+  expect redact_report("", LaneMask([0])) == ""
+}
+
+test "a report is rejected at its first line that can't be redacted" {
+  mask = LaneMask([2])
+  expect redact_report("{sample_text}\n\nv1 {sample_text}\n?", mask) fails BadLine {
+    line_number: 3,
+    problem: :bad_hex(0),
+  }
+
+  expect redact_report("{sample_text}\n{sample_hex}:64,64\n", mask) fails BadLine {
+    line_number: 2,
+    problem: :no_such_lane(2),
+  }
+
+  expect "{BadLine { line_number: 2, problem: :no_such_lane(2) }}"
+    == "line 2: the layout has no lane 2"
+}
+
+test "what a picked lane held makes no difference to the report that's shared" (
+  register: U128,
+  drawn: List<Width>,
+  choice: u8,
+  secret: u64,
+) {
+  var note = Note { register, layout: Layout(widths_that_fit([24] + drawn)) }
+  lane = Int(choice) % note.layout.lane_count
+  shared = redact_report(encode(note), LaneMask([lane]))
+  note.set_lane(lane, secret & note.layout.field(lane).max_value())
+  expect redact_report(encode(note), LaneMask([lane])) == shared
+}
