@@ -20,3 +20,12 @@
 6. A layout of more than 128 bits, or a note with malformed hex, is rejected, and I'm told the first
    lane or character that's wrong.
 7. No note, however damaged, crashes my debugger.
+
+## Other rules
+- Hex is read in either case, and written in lower case. It has no `0x`, and a note has no spaces.
+- A width is decimal, and may have leading zeros, which aren't written back.
+- A layout may have no lanes, and then the note ends at its colon.
+- A 33rd hex digit, or a missing colon, is malformed hex at position 32.
+- A report's lines may end in LF or CR LF, and it may begin with a byte order mark. The redacted
+  report ends every line in LF, has no mark, and has an empty line for each blank one.
+- One line that's rejected rejects the whole report, and none of it is returned.
