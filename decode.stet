@@ -32,7 +32,6 @@ fn read_register(text: [u8]) -> U128 fails Problem {
 
   var bytes = [u8(0); 16]
   for i in 0..16 {
-    invariant 2 * i <= text.size and every at in 0..2 * i { digit_of(text[at]) < 16 }
     invariant every done in 0..i { bytes[done] == byte_at(text, done) }
 
     bytes[i] = u8(hex_digit(text, 2 * i) * 16 + hex_digit(text, 2 * i + 1))

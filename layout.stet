@@ -56,11 +56,7 @@ pub fn Layout.new(widths: [Int]) -> Layout fails Problem {
   claim if fails problem { is_first_problem(widths, problem) }
 
   var layout = empty()
-  for lane, width in widths {
-    invariant layout.width_list() == widths[..lane]
-
-    layout.add_lane(width)
-  }
+  for width in widths { layout.add_lane(width) }
 
   layout
 }
@@ -89,7 +85,6 @@ pub fn Layout.add_lane(edit self, width: Int) fails Problem {
 pub fn Layout.widths(self) -> List<Int> {
   claim result == @width_list() and is_layout(result)
 
-  proof edges_are_sums(self)
   List.filled_by(@lane_count, lane => @field(lane).width)
 }
 
@@ -99,7 +94,6 @@ pub fn Layout.field(self, lane: Int) -> Field {
 
   claim result.start == @width_list()[..lane].sum() and result.width == @width_list()[lane]
 
-  proof edges_are_sums(self)
   Field { start: @edges[lane], width: Int(@edges[lane + 1]) - @edges[lane] }
 }
 

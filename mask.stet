@@ -40,6 +40,5 @@ pub fn LaneMask.first_from(self, start: Int) -> Int? {
 
   rest = @bits.shr(start)
   prove every k in start..128 { bit(rest, k - start) == bit(@bits, k) }
-  prove every k in 0..rest.trailing_zeros() { not bit(rest, k) }
   if rest == u128.zero { none } else { start + rest.trailing_zeros() }
 }

@@ -18,7 +18,6 @@ pub fn Note.from_lanes(layout: Layout, values: [u64]) -> Note fails Problem {
   if values.size != layout.lane_count { fail :wrong_value_count(layout.lane_count) }
   var note = Note { register: u128.zero, layout }
   for lane, value in values {
-    invariant note.layout == layout
     invariant every done in 0..lane { note.value_of(done) == values[done] }
 
     note.set_lane(lane, value)
@@ -87,13 +86,6 @@ pub fn Note.redact(edit self, mask: LaneMask) fails Problem {
 
   if mask.first_from(@layout.lane_count) is some(lane) { fail :no_such_lane(lane) }
   for lane in 0..@layout.lane_count {
-    invariant every k in 0..128 {
-      bit(@register, k)
-        == (bit(old @register, k)
-          and not any done in 0..lane { mask.picks(done) and @layout.field(done).covers(k) })
-    }
-
-    invariant @layout == old @layout
     invariant every other in 0..@layout.lane_count {
       @value_of(other)
         == if other < lane and mask.picks(other) { 0 } else { (old self).value_of(other) }

@@ -5,21 +5,12 @@ part of vecnote
 pub proof fn decoding_undoes_encoding(note: Note) {
   claim decode(encode(note)) == note
 
-  spec text = encode(note)
-  spec widths = note.layout.width_list()
+  // The hex reads back as the register.
   codec.hex_digits_match_bytes(note.register.be_bytes())
-  prove has_hex(text)
-  prove is_hex_of(text, note.register)
-  prove text[33..] == written_widths(widths)
-  prove layouts.is_layout(note.layout.widths())
-  widths_read_back(widths)
-  spec decoded = decode(text)
-  prove every i in 0..16 {
-    decoded.register.be_bytes()[i] == note.register.be_bytes()[i]
-  }
 
-  prove decoded.register == note.register
-  layouts.same_widths_are_equal(decoded.layout, note.layout)
+  // The widths read back, and they make a layout, which is the same one.
+  widths_read_back(note.layout.widths())
+  layouts.same_widths_are_equal(decode(encode(note)).layout, note.layout)
 }
 
 proof fn widths_read_back(widths: [Int]) {
