@@ -42,6 +42,7 @@ demo/main.stet also redacts a report and handles a rejected note. Build it with
 | `note.lanes()`, `note.lane(i)` | Reads all of the lanes, or one. |
 | `note.set_lane(i, value)` | Writes a lane. A value that's too large is rejected. |
 | `LaneMask(lanes)`, `LaneMask { bits }` | Picks lanes by number, or by a `U128` whose bit i is lane i. |
+| `mask.picks(lane)`, `mask.first_from(lane)` | Tests one lane, or finds the first picked one from there on. |
 | `note.redact(mask)` | Blanks the picked lanes. They all have to exist. |
 
 If the widths add up to less than 128, the bits above the last lane are in no lane, and
@@ -62,8 +63,14 @@ These hold for every register and every layout.
 - A layout or a note is accepted exactly when it's well formed. Malformed hex is rejected with its
   first wrong position, and a list of widths that's no layout with its first wrong lane.
 - A redacted report has only the redacted notes and blank lines, each on the line that it came from.
-- No input makes a call panic, short of running out of memory, or asking `layout.field` for a lane
-  that isn't there, which is checked at run time. `decode` doesn't use the heap.
+- No input makes a call panic, short of running out of memory, or one of the mistakes in the next
+  section. `decode` doesn't use the heap.
+
+## What's checked at run time
+These mistakes in the calling program panic. No note or report can cause one inside the package.
+- Asking `layout.field` for a lane that isn't there.
+- Making or changing a `Field` so that it's not 1 to 64 bits inside the register, or making a
+  `LaneCount` outside 0 to 128.
 
 ## What's only tested
 - The position that's given for a malformed list of widths, such as `8,,8`.
@@ -71,3 +78,4 @@ These hold for every register and every layout.
   and which line and problem for a rejected report.
 - That `from_lanes` leaves zeros above the last lane, and that `redact_report` keeps those bits.
 - The wording of the messages.
+- That no other public name has a condition for its caller to meet (test/contracts.sh).

@@ -33,12 +33,12 @@ pub fn LaneMask.picks(self, lane: Int) -> Bool {
 
 // The first lane that the mask picks at `start` or above, if there is one.
 pub fn LaneMask.first_from(self, start: Int) -> Int? {
-  require 0 <= start <= register_width
-
   claim if result is some(lane) { start <= lane and @picks(lane) }
   claim every lane in start..(result else 128) { not @picks(lane) }
 
-  rest = @bits.shr(start)
-  prove every k in start..128 { bit(rest, k - start) == bit(@bits, k) }
-  if rest == u128.zero { none } else { start + rest.trailing_zeros() }
+  // No mask picks a lane below 0, and a shift by 128 or more leaves no bits.
+  lowest = max(start, 0)
+  rest = @bits.shr(lowest)
+  prove every k in lowest..128 { bit(rest, k - lowest) == bit(@bits, k) }
+  if rest == u128.zero { none } else { lowest + rest.trailing_zeros() }
 }

@@ -10,3 +10,11 @@ test "a lane that no layout could have is rejected" {
   lane = each(-1, 128)
   expect LaneMask([0, lane]) fails Problem.no_such_lane(lane)
 }
+
+test "the search for a picked lane may start anywhere" {
+  mask = LaneMask([2, 64, 127])
+  expect mask.first_from(each(Int.min_value(), -1, 0, 2)) == 2
+  expect mask.first_from(3) == 64 and mask.first_from(65) == 127
+  expect mask.first_from(each(128, 129, Int.max_value())) is none
+  expect LaneMask([2]).first_from(129) is none
+}
