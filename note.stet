@@ -77,13 +77,6 @@ pub fn Note.redact(edit self, mask: LaneMask) fails Problem {
   claim succeeds == every lane in @layout.lane_count..128 { not mask.picks(lane) }
   claim if succeeds { @is_redaction_of(old self, mask) } else { self == old self }
 
-  // No bit is set, and the only ones that are cleared are all those of the picked lanes.
-  claim if succeeds {
-    every k in 0..128 {
-      bit(@register, k) == (bit(old @register, k) and not is_picked(@layout, mask, k))
-    }
-  }
-
   if mask.first_from(@layout.lane_count) is some(lane) { fail :no_such_lane(lane) }
   for lane in 0..@layout.lane_count {
     invariant every other in 0..@layout.lane_count {
@@ -116,11 +109,16 @@ pub spec fn is_picked(layout: Layout, mask: LaneMask, k: Int) -> Bool {
   any lane in 0..layout.lane_count { mask.picks(lane) and layout.field(lane).covers(k) }
 }
 
-// Whether the picked lanes read as zero, and the others as they do in the original.
+// Whether the picked lanes read as zero, and the others as they do in the original. The last part
+// covers the bits above the last lane too: no bit is set, and only the picked ones are cleared.
 pub spec fn Note.is_redaction_of(self, original: Note, mask: LaneMask) -> Bool {
-  @layout == original.layout and every lane in 0..@layout.lane_count {
-    @value_of(lane) == if mask.picks(lane) { 0 } else { original.value_of(lane) }
-  }
+  @layout == original.layout
+    and (every lane in 0..@layout.lane_count {
+      @value_of(lane) == if mask.picks(lane) { 0 } else { original.value_of(lane) }
+    })
+    and every k in 0..128 {
+      bit(@register, k) == (bit(original.register, k) and not is_picked(@layout, mask, k))
+    }
 }
 
 fn Note.value_of(self, lane: Int) -> u64 {

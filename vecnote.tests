@@ -82,6 +82,14 @@ test "a report has the picked lanes blanked in every note, by that note's own la
     """
 }
 
+test "a report keeps the bits above the last lane, however many lanes there are" {
+  count = each(0..=128)
+  widths = List.filled(count, "1").join(",")
+  kept = u128.max_value.shl(count).hex(32)
+  expect redact_report("{"f".repeat(32)}:{widths}", LaneMask(List.filled_by(count, lane => lane)))
+    == "{kept}:{widths}\n"
+}
+
 test "a report keeps its line numbers, and gets lower-case hex and LF endings" {
   report = "\u{feff}{sample_text.upper_ascii()}\r\n \r\n{sample_text}"
   expect redact_report(report, LaneMask([])) == "{sample_text}\n\n{sample_text}\n"
