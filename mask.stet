@@ -14,6 +14,10 @@ pub fn LaneMask.new(lanes: [Int]) -> LaneMask fails Problem {
     every lane in 0..128 { result.picks(lane) == lanes.has(lane) }
   }
 
+  claim if fails problem {
+    problem is :no_such_lane(first) and lanes.first_where(lane => not (0 <= lane < 128)) == first
+  }
+
   var picked = u128.zero
   for at, lane in lanes {
     invariant every k in 0..128 { bit(picked, k) == lanes[..at].has(k) }

@@ -9,6 +9,7 @@ test "bit i picks lane i" {
 test "a lane that no layout could have is rejected" {
   lane = each(-1, 128)
   expect LaneMask([0, lane]) fails Problem.no_such_lane(lane)
+  expect LaneMask([lane, 200, -5]) fails Problem.no_such_lane(lane)
 }
 
 test "the search for a picked lane may start anywhere" {

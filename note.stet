@@ -14,11 +14,24 @@ pub fn Note.from_lanes(layout: Layout, values: [u64]) -> Note fails Problem {
     == (values.size == layout.lane_count
       and every lane, value in values { value < 1 << layout.field(lane).width })
   claim if succeeds { result.layout == layout and result.lanes() == values }
+  claim if succeeds {
+    every k in layout.width_list().sum()..128 { not bit(result.register, k) }
+  }
+
+  claim if values.size != layout.lane_count {
+    fails :wrong_value_count(count) and count == layout.lane_count
+  } else if fails problem {
+    problem is :value_too_large(first)
+      and 0 <= first < values.size
+      and values[first] >= 1 << layout.field(first).width
+      and every lane in 0..first { values[lane] < 1 << layout.field(lane).width }
+  }
 
   if values.size != layout.lane_count { fail :wrong_value_count(layout.lane_count) }
   var note = Note { register: u128.zero, layout }
   for lane, value in values {
     invariant every done in 0..lane { note.value_of(done) == values[done] }
+    invariant every k in layout.width_list().sum()..128 { not bit(note.register, k) }
 
     note.set_lane(lane, value)
   }
@@ -38,6 +51,7 @@ pub fn Note.lanes(self) -> List<u64> {
 pub fn Note.lane(self, lane: Int) -> u64 fails Problem {
   claim succeeds == (0 <= lane < @layout.lane_count)
   claim if succeeds { result == @value_of(lane) }
+  claim if fails problem { problem == :no_such_lane(lane) }
 
   if lane < 0 or lane >= @layout.lane_count { fail :no_such_lane(lane) }
   @value_of(lane)
@@ -46,6 +60,11 @@ pub fn Note.lane(self, lane: Int) -> u64 fails Problem {
 // Replaces one lane's value. One that's too large is rejected, and not cut to fit.
 pub fn Note.set_lane(edit self, lane: Int, value: u64) fails Problem {
   claim succeeds == (0 <= lane < @layout.lane_count and value < 1 << @layout.field(lane).width)
+  claim if fails problem {
+    problem
+      == if 0 <= lane < @layout.lane_count { :value_too_large(lane) } else { :no_such_lane(lane) }
+  }
+
   claim @layout == old @layout
   claim if fails { self == old self }
   claim if succeeds { @value_of(lane) == value }
@@ -76,6 +95,7 @@ pub fn Note.set_lane(edit self, lane: Int, value: u64) fails Problem {
 pub fn Note.redact(edit self, mask: LaneMask) fails Problem {
   claim succeeds == every lane in @layout.lane_count..128 { not mask.picks(lane) }
   claim if succeeds { @is_redaction_of(old self, mask) } else { self == old self }
+  claim if fails problem { is_first_missing_lane(@layout, mask, problem) }
 
   if mask.first_from(@layout.lane_count) is some(lane) { fail :no_such_lane(lane) }
   for lane in 0..@layout.lane_count {
@@ -107,6 +127,14 @@ fn Note.clear_lane(edit self, lane: Int) {
 // Whether bit k of the register is in a lane that the mask picks.
 pub spec fn is_picked(layout: Layout, mask: LaneMask, k: Int) -> Bool {
   any lane in 0..layout.lane_count { mask.picks(lane) and layout.field(lane).covers(k) }
+}
+
+// Whether the problem names the lowest lane that the mask picks and the layout doesn't have.
+pub spec fn is_first_missing_lane(layout: Layout, mask: LaneMask, problem: Problem) -> Bool {
+  problem is :no_such_lane(first)
+    and first >= layout.lane_count
+    and mask.picks(first)
+    and every lane in layout.lane_count..first { not mask.picks(lane) }
 }
 
 // Whether the picked lanes read as zero, and the others as they do in the original. The last part

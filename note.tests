@@ -28,9 +28,21 @@ test "a value that's too large is rejected, and changes nothing" {
   expect Note.from_lanes(Layout([64, 1]), [u64.max_value(), 2]) fails :value_too_large(1)
 }
 
+test "each of 128 lanes is named when it's the first with a value that's too large" {
+  lane = each(0..128)
+  layout = Layout(List.filled(128, 1))
+  var note = Note { register: u128.zero, layout }
+  expect note.set_lane(lane, 2) fails Problem.value_too_large(lane)
+
+  values = List.filled_by(128, other => if other < lane { u64(1) } else { 2 })
+  expect Note.from_lanes(layout, values) fails Problem.value_too_large(lane)
+}
+
 test "a note needs one value for each lane" {
   expect Note.from_lanes(Layout([8, 8]), [1]) fails :wrong_value_count(2)
   expect Note.from_lanes(Layout([8, 8]), [1, 2, 3]) fails :wrong_value_count(2)
+  expect Note.from_lanes(Layout([]), [0]) fails :wrong_value_count(0)
+  expect Note.from_lanes(Layout([1, 1, 1]), [2]) fails :wrong_value_count(3)
 }
 
 test "a note that's made from lanes has zeros above the last one" {
