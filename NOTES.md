@@ -26,6 +26,9 @@
 - A width is decimal, and may have leading zeros, which aren't written back.
 - A layout may have no lanes, and then the note ends at its colon.
 - A 33rd hex digit, or a missing colon, is malformed hex at position 32.
+- Digits that a stray character cuts short still count as a lane, so `48,48,48;32` is rejected for
+  lane 2. Zeros alone don't, since they may begin a good width, so `0x10` is rejected at the `x`.
+- A list of widths that ends in a comma is malformed at the position just past its end.
 - A report's lines may end in LF or CR LF, and it may begin with a byte order mark. The redacted
   report ends every line in LF, has no mark, and has an empty line for each blank one.
 - One line that's rejected rejects the whole report, and none of it is returned.

@@ -73,10 +73,13 @@ fn read_layout(text: [u8], start: Size) -> Layout fails Problem {
       // Stopping here keeps a long run of digits from overflowing.
       if longer > bits.max_width { fail :bad_width(layout.lane_count) }
       width = longer
-    } else {
-      if text[at] != ',' { fail :bad_layout(at) }
+    } else if text[at] == ',' {
       layout.add_lane(width else fail :bad_layout(at))
       width = none
+    } else {
+      // If the lane before this character already doesn't fit, that's the first thing wrong.
+      if width is some(so_far) and so_far > 0 { layout.add_lane(so_far) }
+      fail :bad_layout(at)
     }
   }
 

@@ -49,6 +49,53 @@ test "a malformed list of widths is rejected with its position" {
   expect decode("{sample_hex}:8,,8") fails :bad_layout(35)
   expect decode("{sample_hex}:8, 8") fails :bad_layout(35)
   expect decode("{sample_hex}:8,") fails :bad_layout(35)
+  expect decode("{sample_hex}:24,24,48;32") fails :bad_layout(41)
+  expect decode("{sample_hex}:{"1,".repeat(128)}") fails :bad_layout(289)
+  expect decode("{sample_hex}:{"0".repeat(70_000)}8;") fails :bad_layout(70_034)
+}
+
+test "a lane that's wrong is named before a stray character that follows it" {
+  expect decode("{sample_hex}:48,48,48{each(";32", " ", "\n", ",;")}") fails :too_wide(2)
+  expect decode("{sample_hex}:8,65;") fails :bad_width(1)
+  expect decode("{sample_hex}:8,0,;") fails :bad_width(1)
+
+  // A zero may be the start of a good width, as in 08, so here it's the x that's wrong.
+  expect decode("{sample_hex}:8,0x10") fails :bad_layout(36)
+}
+
+// A slow reader that splits the list at its commas, and returns the first thing that's wrong.
+fn first_problem_by_model(list: Str) -> Problem? {
+  if list == "" { return none }
+  var at = 33, total = 0
+  for lane, item in list.split(',').list() {
+    digits = item[..item.bytes.find_where(byte => not byte.is_digit()) else item.size]
+    width = digits.to_int() else 0
+    is_number = digits != "" and digits == item
+    if width > 64 or (is_number and width == 0) { return :bad_width(lane) }
+    if total + width > 128 { return :too_wide(lane) }
+    if not is_number { return :bad_layout(at + digits.size) }
+    at += item.size + 1
+    total += width
+  }
+
+  none
+}
+
+test "every short list of widths gets the answer that a slow reader gives" {
+  start = each("", "24,24,48,", "64,60,", "64,64", "1,".repeat(126))
+  var endings: List<Text> = [""]
+  for _ in 0..=5 {
+    for ending in endings {
+      list = start + ending
+      if first_problem_by_model(list) is some(problem) {
+        expect decode("{sample_hex}:{list}") fails problem
+      } else {
+        expect decode("{sample_hex}:{list}") succeeds
+      }
+    }
+
+    endings = endings.flat_map(ending => ["0", "4", "6", ",", ";"].map(next => ending + next))
+  }
 }
 
 test "widths that don't make a layout are rejected with the first wrong lane" {
