@@ -20,6 +20,8 @@ pub fn decode(text: [u8]) -> Note fails Problem {
     if fails problem { layouts.is_first_problem(widths, problem) }
   }
 
+  claim if has_hex(text) and fails problem { is_first_list_problem(text, 33, problem) }
+
   register = read_register(text)
   if text.get(hex_size) != ':' { fail :bad_hex(hex_size) }
   Note { register, layout: read_layout(text, hex_size + 1) }
@@ -53,6 +55,7 @@ fn read_layout(text: [u8], start: Size) -> Layout fails Problem {
   claim succeeds == (listed is some(widths) and layouts.is_layout(widths))
   claim if succeeds { listed == result.width_list() }
   claim if listed is some(widths) and fails problem { layouts.is_first_problem(widths, problem) }
+  claim if fails problem { is_first_list_problem(text, start, problem) }
 
   var layout = layouts.empty()
   if start == text.size { return layout }
@@ -60,12 +63,18 @@ fn read_layout(text: [u8], start: Size) -> Layout fails Problem {
   var width: Int? = none
   for at in start..text.size {
     invariant if width is some(so_far) { 0 <= so_far <= 64 }
+    invariant layouts.is_layout(layout.width_list())
     invariant listed
       == if widths_after(width, text[at..]) is some(rest) {
         some(layout.width_list() + rest)
       } else {
         none
       }
+
+    invariant leading_widths(none, text[start..])
+      == layout.width_list() + leading_widths(width, text[at..])
+    invariant (width is not none) == (at > start and digit_of(text[at - 1]) < 10)
+    invariant every done in start..at { is_in_place(text, start, done) }
 
     if text[at].to_digit(10) is some(digit) {
       longer = (width else 0) * 10 + digit
@@ -131,4 +140,46 @@ spec fn widths_after(so_far: Int?, text: [u8]) -> List<Int>? {
 
   if text[0] != ',' { return none }
   [try so_far] + try widths_after(none, text[1..])
+}
+
+// Whether the problem is the first one in the list that begins at `start`. That's a wrong lane, if
+// there's one before the list stops being well formed, and otherwise the position where it does.
+spec fn is_first_list_problem(text: [u8], start: Int, problem: Problem) -> Bool {
+  require 0 <= start <= text.size
+
+  widths = leading_widths(none, text[start..])
+  :bad_layout(first) = problem else return layouts.is_first_problem(widths, problem)
+  layouts.is_layout(widths)
+    and start <= first <= text.size
+    and (every at in start..first { is_in_place(text, start, at) })
+    and if first < text.size {
+      not is_in_place(text, start, first)
+    } else {
+      first > start and text[first - 1] == ','
+    }
+}
+
+// Whether the list has a digit at this position, or a comma that follows one.
+spec fn is_in_place(text: [u8], start: Int, at: Int) -> Bool {
+  require 0 <= start <= at < text.size
+
+  digit_of(text[at]) < 10 or (text[at] == ',' and at > start and digit_of(text[at - 1]) < 10)
+}
+
+// The widths that come before the first character that's out of place. Zeros that it cuts short
+// aren't a width, since they may have been the start of one.
+spec fn leading_widths(so_far: Int?, text: [u8]) -> List<Int> {
+  require (so_far else 0) >= 0
+  decreases text.size
+
+  claim if so_far is some(width) and width > 0 { result.size > 0 and result[0] >= width }
+
+  if text.size > 0 and '0' <= text[0] <= '9' {
+    return leading_widths((so_far else 0) * 10 + text[0] - '0', text[1..])
+  }
+
+  width = so_far else return []
+  if text.size == 0 { return [width] }
+  if text[0] == ',' { return [width] + leading_widths(none, text[1..]) }
+  if width > 0 { [width] } else { [] }
 }
