@@ -21,6 +21,8 @@ pub fn redact_report(report: Str, mask: LaneMask) -> Text fails BadLine {
     result == report.lines().flat_map(line => shared_line(line, mask))
   }
 
+  claim if fails bad { is_first_bad_line(report.lines(), mask, bad) }
+
   lines = report.lines()
   var redacted = ""
   for index, line in lines {
@@ -45,6 +47,13 @@ fn redact_line(line: Str, mask: LaneMask) -> Note fails Problem {
     == (decode(line) returns original
       and every lane in original.layout.lane_count..128 { not mask.picks(lane) })
   claim if succeeds { result.is_redaction_of(decode(line), mask) }
+  claim if fails problem {
+    if decode(line) returns original {
+      notes.is_first_missing_lane(original.layout, mask, problem)
+    } else {
+      decode(line) fails cause and problem == cause
+    }
+  }
 
   var note = decode(line)
   note.redact(mask)
@@ -57,4 +66,15 @@ spec fn shared_line(line: Str, mask: LaneMask) -> [u8] {
   } else {
     ['\n']
   }
+}
+
+// Whether this names the first line that's neither blank nor can be redacted, and that line's
+// problem.
+spec fn is_first_bad_line(lines: [Str], mask: LaneMask, bad: BadLine) -> Bool {
+  index = bad.line_number - 1
+  0 <= index < lines.size
+    and (every line in lines[..index] { line.is_blank() or redact_line(line, mask) succeeds })
+    and not lines[index].is_blank()
+    and redact_line(lines[index], mask) fails problem
+    and bad.problem == problem
 }

@@ -159,6 +159,13 @@ test "a report is rejected at its first line that can't be redacted" {
     == "line 2: the layout has no lane 2"
 }
 
+test "a line far into a report is rejected with its own number and problem" {
+  pairs = each(2, 5, 128, 33_000)
+  before = "{sample_text}\r\n\n".repeat(pairs)
+  expect redact_report("{before}{sample_hex}:24,24,48;32\n?", LaneMask([2])) fails bad
+    and bad == BadLine { line_number: 2 * pairs + 1, problem: :bad_layout(41) }
+}
+
 test "what a picked lane held makes no difference to the report that's shared" (
   register: U128,
   drawn: List<Width>,
