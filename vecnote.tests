@@ -178,3 +178,20 @@ test "what a picked lane held makes no difference to the report that's shared" (
   note.set_lane(lane, secret & note.layout.field(lane).max_value())
   expect redact_report(encode(note), LaneMask([lane])) == shared
 }
+
+test "a message gives the number that its problem holds, however large" (n: Int, line_number: Int) {
+  expect "{Problem.bad_hex(n)}".contains(" position {n}:")
+  expect "{Problem.bad_layout(n)}".contains(" position {n}:")
+  expect "{Problem.bad_width(n)}".starts_with("lane {n} ")
+  expect "{Problem.too_wide(n)}".starts_with("lane {n} ")
+  expect "{Problem.no_such_lane(n)}".ends_with(" lane {n}")
+  expect "{Problem.value_too_large(n)}".ends_with(" lane {n}")
+  expect "{BadLine { line_number, problem: :too_wide(n) }}"
+    == "line {line_number}: {Problem.too_wide(n)}"
+}
+
+test "a message gives the number of values that a layout needs" {
+  count = each(0..=128)
+  expect "{Problem.wrong_value_count(count)}"
+    == "the layout needs {count} {if count == 1 { "value" } else { "values" }}"
+}
