@@ -74,6 +74,8 @@ fn read_layout(text: [u8], start: Size) -> Layout fails Problem {
     invariant leading_widths(none, text[start..])
       == layout.width_list() + leading_widths(width, text[at..])
     invariant (width is not none) == (at > start and digit_of(text[at - 1]) < 10)
+
+    // This is why a position that's rejected is the first wrong one.
     invariant every done in start..at { is_in_place(text, start, done) }
 
     if text[at].to_digit(10) is some(digit) {

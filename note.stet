@@ -31,7 +31,6 @@ pub fn Note.from_lanes(layout: Layout, values: [u64]) -> Note fails Problem {
   var note = Note { register: u128.zero, layout }
   for lane, value in values {
     invariant every done in 0..lane { note.value_of(done) == values[done] }
-    invariant every k in layout.width_list().sum()..128 { not bit(note.register, k) }
 
     note.set_lane(lane, value)
   }

@@ -46,6 +46,7 @@ proof fn line_leaves_no_trace(a: Str, b: Str, mask: LaneMask) {
   claim is_shared_alike(mask, a, b)
 
   if a != b {
+    // Both lines are notes, so neither is shared as a blank line.
     note_is_not_blank(a)
     note_is_not_blank(b)
     if redact_line(a, mask) returns first and redact_line(b, mask) returns second {
@@ -58,8 +59,6 @@ proof fn note_is_not_blank(line: Str) {
   require has_hex(line)
 
   claim not line.is_blank()
-
-  prove utf8_chars(line).size > 0 and utf8_chars(line)[0] == line[0]
 }
 
 proof fn same_bits_are_equal(a: U128, b: U128) {
