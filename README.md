@@ -53,18 +53,27 @@ A call that's rejected changes nothing, and fails with a `Problem`, such as `:ba
 fails with a `BadLine`, which adds a line number that's counted from 1.
 
 ## What's proved
-These hold for every register and every layout.
+These hold for every register, layout, note and report.
 - A lane's value is exactly its bits of the register. Writing back the value that was read leaves
   the register unchanged, and writing any value changes no bit outside that lane.
-- A note that's made from lanes has those lanes.
-- Redaction clears every bit of the picked lanes, and changes no other bit. It succeeds whenever
-  the layout has all of the picked lanes.
+- A note that's made from lanes has those lanes, and zeros above the last one.
+- Redaction clears every bit of the picked lanes, and changes no other bit, not even above the last
+  lane. It succeeds whenever the layout has all of the picked lanes.
 - Decoding an encoded note gives back the same register and layout.
-- A layout or a note is accepted exactly when it's well formed. Malformed hex is rejected with its
-  first wrong position, and a list of widths that's no layout with its first wrong lane.
-- A redacted report has only the redacted notes and blank lines, each on the line that it came from.
+- A layout or a note is accepted exactly when it's well formed. Otherwise it's rejected with the
+  first position or lane that's wrong, in the hex or in the list of widths.
+- A missing lane, a value that's too large and a wrong number of values each get their own problem,
+  with the right lane or count. A call that's rejected changes nothing.
+- A redacted report has only its notes, each redacted as above, and blank lines, each on the line
+  that it came from. Two reports that differ only in the picked lanes are shared as the same text.
+- A report is rejected exactly when a line that isn't blank can't be decoded or redacted. The
+  failure has the number of the first such line, and that line's own problem.
 - No input makes a call panic, short of running out of memory, or one of the mistakes in the next
-  section. `decode` doesn't use the heap.
+  section.
+
+The proofs assume the claims of Stet's standard library, such as how it splits a text into lines.
+They cover the numbers in a `Problem` or a `BadLine`, and stop before its message. The compiler also
+checks that `decode` doesn't use the heap, though only in this package's own native build.
 
 ## What's checked at run time
 These mistakes in the calling program panic. No note or report can cause one inside the package.
@@ -73,9 +82,6 @@ These mistakes in the calling program panic. No note or report can cause one ins
   `LaneCount` outside 0 to 128.
 
 ## What's only tested
-- The position that's given for a malformed list of widths, such as `8,,8`.
-- Which problem is given for a missing lane, a value that's too large or a wrong number of values,
-  and which line and problem for a rejected report.
-- That `from_lanes` leaves zeros above the last lane, and that `redact_report` keeps those bits.
-- The wording of the messages.
+- The wording of the messages, and that each gives its problem's number.
 - That no other public name has a condition for its caller to meet (test/contracts.sh).
+- The demo.
