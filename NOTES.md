@@ -1,12 +1,16 @@
 # Notes
 
 ## Open questions
+- **Should redaction clear the bits above the last lane,** when the widths add up to less than 128?
+  They're in no lane, so no mask picks them, and they're kept. To hide them, give them a lane.
+  **This can share a secret.** If a crash cuts `24,24,48,32` to `24,24,4`, the note is still well
+  formed, so redacting lane 2 succeeds and leaves 44 of its 48 bits. Clearing those bits would stop
+  that, but would blank bits that nobody picked. Rejecting a report whose last line has no ending
+  would stop it only for that line, and would refuse some whole reports too.
 - **What does a note look like?** SPEC.md gives no syntax, and there are no samples. A note here is
   32 hex digits, a colon, and the widths with commas between them. Lane 0 is the lowest bits.
 - **What is a report?** Here it's one note on each line, with no register names or free text. Any
   other line is rejected, since passing it on could share a damaged note unredacted.
-- **Should redaction clear the bits above the last lane,** when the widths add up to less than 128?
-  They're in no lane, so no mask picks them, and they're kept. To hide them, give them a lane.
 - **What if a mask picks a lane that the layout doesn't have?** It's rejected, since the mask was
   probably meant for another layout, and would leave the secret in place.
 

@@ -48,6 +48,10 @@ demo/main.stet also redacts a report and handles a rejected note. Build it with
 If the widths add up to less than 128, the bits above the last lane are in no lane, and
 **redaction keeps them**. To give each register its own mask, decode and redact the lines yourself.
 
+**A note that was cut short can leak a picked lane.** If `24,24,48,32` is cut to `24,24,4`, it's
+still a good note, and redacting lane 2 blanks only 4 of the 48 bits. So if a report may have been
+cut, decode its lines first, and check that each has the layout that you expect.
+
 A call that's rejected changes nothing, and fails with a `Problem`, such as `:bad_hex(position)` or
 `:too_wide(lane)`. problem.stet lists them. Positions and lanes are counted from 0. `redact_report`
 fails with a `BadLine`, which adds a line number that's counted from 1.
@@ -71,7 +75,8 @@ These hold for every register, layout, note and report.
 - No input makes a call panic, short of running out of memory, or one of the mistakes in the next
   section.
 
-The proofs assume the claims of Stet's standard library, such as how it splits a text into lines.
+The proofs take each note's widths as written, so they don't show that a cut-off note is safe to
+share. They assume the claims of Stet's standard library, such as how it splits a text into lines.
 They cover the numbers in a `Problem` or a `BadLine`, and stop before its message. The compiler also
 checks that `decode` doesn't use the heap, though only in this package's own native build.
 
@@ -82,6 +87,7 @@ These mistakes in the calling program panic. No note or report can cause one ins
   `LaneCount` outside 0 to 128.
 
 ## What's only tested
+- Which cuts in a note are rejected, and which leak, for one sample.
 - The wording of the messages, and that each gives its problem's number.
 - That no other public name has a condition for its caller to meet (test/contracts.sh).
 - The demo.

@@ -137,6 +137,27 @@ test "a report keeps the bits above the last lane, however many lanes there are"
     == "{kept}:{widths}\n"
 }
 
+test "a cut-off note is rejected or redacted, unless the cut is inside the picked lane's width" {
+  mask = LaneMask([2])
+  for size in 1..="{sample_hex}:24,24,".size {
+    expect redact_report("{sample_text}\n{sample_text[..size]}", mask) fails bad
+      and bad.line_number == 2
+  }
+
+  expect redact_report("{sample_hex}:24,24,48,", mask) fails BadLine {
+    line_number: 1,
+    problem: :bad_layout(42),
+  }
+
+  widths = each("24,24,48", "24,24,48,3", "24,24,48,32")
+  expect redact_report("{sample_hex}:{widths}", mask)
+    == "01234567000000000000ba9876543210:{widths}\n"
+
+  // What's left of 48 is a good width, so 44 of the lane's bits are now above the last lane, and
+  // are shared. This is the first open question in NOTES.md.
+  expect redact_report("{sample_hex}:24,24,4", mask) == "0123456789abcdeffed0ba9876543210:24,24,4\n"
+}
+
 test "a report keeps its line numbers, and gets lower-case hex and LF endings" {
   report = "\u{feff}{sample_text.upper_ascii()}\r\n \r\n{sample_text}"
   expect redact_report(report, LaneMask([])) == "{sample_text}\n\n{sample_text}\n"
