@@ -158,6 +158,20 @@ test "a cut-off note is rejected or redacted, unless the cut is inside the picke
   expect redact_report("{sample_hex}:24,24,4", mask) == "0123456789abcdeffed0ba9876543210:24,24,4\n"
 }
 
+test "a report that stops inside the picked lane's width shares none of that lane" {
+  expect redact_report("{sample_text}\n{sample_hex}:24,24,4", LaneMask([2])) == """
+    01234567000000000000ba9876543210:24,24,48,32
+    00000000000000000000ba9876543210:24,24,4
+
+    """
+}
+
+test "a note that was cut from 64,64 to 6 shares none of lane 0" {
+  var note = decode("{sample_hex}:6")
+  note.redact(LaneMask([0]))
+  expect encode(note) == "00000000000000000000000000000000:6"
+}
+
 test "a report keeps its line numbers, and gets lower-case hex and LF endings" {
   report = "\u{feff}{sample_text.upper_ascii()}\r\n \r\n{sample_text}"
   expect redact_report(report, LaneMask([])) == "{sample_text}\n\n{sample_text}\n"
