@@ -7,7 +7,7 @@
 
 pub module
 
-part decode, encode, report, proofs/round_trip, proofs/secrecy
+part decode, encode, report, proofs/cuts, proofs/round_trip, proofs/secrecy
 
 must be proved
 must not panic

@@ -1,4 +1,4 @@
-import ./samples { Width, sample_note, widths_that_fit }
+import ./samples { Width, is_set, sample_note, widths_that_fit }
 
 const sample_hex = "0123456789abcdeffedcba9876543210"
 const sample_text = "0123456789abcdeffedcba9876543210:24,24,48,32"
@@ -170,6 +170,32 @@ test "a note that was cut from 64,64 to 6 shares none of lane 0" {
   var note = decode("{sample_hex}:6")
   note.redact(LaneMask([0]))
   expect encode(note) == "00000000000000000000000000000000:6"
+}
+
+test "wherever a report is cut, it's rejected or shares no bit of the whole note's picked lanes" (
+  drawn: List<Width>,
+  choices: U128,
+  is_padded: Bool,
+  is_crlf: Bool,
+) {
+  widths = widths_that_fit(drawn)
+  var picked = List<Int>(), is_secret = List<Bool>()
+  for lane, width in widths {
+    if is_set(choices, lane) { picked.push(lane) }
+    is_secret.grow_by(width, is_set(choices, lane))
+  }
+
+  list = widths.map(width => width.zero_pad(if is_padded { 3 } else { 1 })).join(",")
+  report = "{"f".repeat(32)}:{list}{if is_crlf { "\r\n" } else { "\n" }}".repeat(2)
+  mask = LaneMask(picked)
+  expect redact_report(report, mask) succeeds
+  for size in 0..=report.size {
+    shared = redact_report(report[..size], mask) catch _ { continue }
+    for line in shared.lines() {
+      register = decode(line).register
+      for k, secret in is_secret { expect not (secret and is_set(register, k)) }
+    }
+  }
 }
 
 test "a report keeps its line numbers, and gets lower-case hex and LF endings" {
