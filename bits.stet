@@ -39,6 +39,15 @@ pub fn clear(register: U128, field: Field) -> U128 {
   register.bit_and(mask.bit_not())
 }
 
+// Clears bit `start` and all of those above it.
+pub fn clear_from(register: U128, start: Int) -> U128 {
+  require 0 <= start <= register_width
+
+  claim every k in 0..128 { bit(result, k) == (bit(register, k) and k < start) }
+
+  register.bit_and(u128.max_value.shl(start).bit_not())
+}
+
 pub fn insert(register: U128, field: Field, value: u64) -> U128 {
   require value <= field.max_value()
 

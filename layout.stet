@@ -88,6 +88,14 @@ pub fn Layout.widths(self) -> List<Int> {
   List.filled_by(@lane_count, lane => @field(lane).width)
 }
 
+// How many of the register's bits are in lanes.
+internal fn Layout.total_width(self) -> Int {
+  claim result == @width_list().sum()
+
+  proof edges_are_sums(self)
+  @edges[@lane_count]
+}
+
 // Where a lane is in the register.
 pub fn Layout.field(self, lane: Int) -> Field {
   require 0 <= lane < @lane_count

@@ -89,7 +89,8 @@ pub fn Note.set_lane(edit self, lane: Int, value: u64) fails Problem {
   @register = bits.insert(@register, field, value)
 }
 
-// Blanks the lanes that the mask picks. A mask that picks a lane which isn't there is rejected,
+// Blanks the lanes that the mask picks, and the bits above the last lane, which may be part of a
+// picked lane if the note was cut short. A mask that picks a lane which isn't there is rejected,
 // since it was probably meant for another layout, and would leave the secret in place.
 pub fn Note.redact(edit self, mask: LaneMask) fails Problem {
   claim succeeds == every lane in @layout.lane_count..128 { not mask.picks(lane) }
@@ -103,8 +104,27 @@ pub fn Note.redact(edit self, mask: LaneMask) fails Problem {
         == if other < lane and mask.picks(other) { 0 } else { (old self).value_of(other) }
     }
 
+    invariant every k in 0..128 {
+      bit(@register, k)
+        == (bit(old @register, k)
+          and not any done in 0..lane { mask.picks(done) and @layout.field(done).covers(k) })
+    }
+
     if mask.picks(lane) { @clear_lane(lane) }
   }
+
+  @clear_above_lanes()
+}
+
+fn Note.clear_above_lanes(edit self) {
+  claim @layout == old @layout
+  claim every k in 0..128 {
+    bit(@register, k) == (bit(old @register, k) and k < @layout.width_list().sum())
+  }
+
+  claim every lane in 0..@layout.lane_count { @value_of(lane) == (old self).value_of(lane) }
+
+  @register = bits.clear_from(@register, @layout.total_width())
 }
 
 fn Note.clear_lane(edit self, lane: Int) {
@@ -137,14 +157,17 @@ pub spec fn is_first_missing_lane(layout: Layout, mask: LaneMask, problem: Probl
 }
 
 // Whether the picked lanes read as zero, and the others as they do in the original. The last part
-// covers the bits above the last lane too: no bit is set, and only the picked ones are cleared.
+// covers the bits above the last lane too: a bit is kept only if it's in a lane that isn't picked.
 pub spec fn Note.is_redaction_of(self, original: Note, mask: LaneMask) -> Bool {
   @layout == original.layout
     and (every lane in 0..@layout.lane_count {
       @value_of(lane) == if mask.picks(lane) { 0 } else { original.value_of(lane) }
     })
     and every k in 0..128 {
-      bit(@register, k) == (bit(original.register, k) and not is_picked(@layout, mask, k))
+      bit(@register, k)
+        == (bit(original.register, k)
+          and k < @layout.width_list().sum()
+          and not is_picked(@layout, mask, k))
     }
 }
 

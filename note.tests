@@ -77,10 +77,12 @@ test "redacting a lane that crosses the middle clears it in both halves" {
   expect note.register == U128 { high: 0x0123_4567_0000_0000, low: 0x0000_ba98_7654_3210 }
 }
 
-test "redaction keeps the bits above the last lane" {
+test "redaction clears the bits above the last lane" {
   var note = Note { register: u128.max_value, layout: Layout([48, 48]) }
+  note.redact(LaneMask([0]))
+  expect note.register == U128 { high: 0x0000_0000_ffff_ffff, low: 0xffff_0000_0000_0000 }
   note.redact(LaneMask([0, 1]))
-  expect note.register == U128 { high: 0xffff_ffff_0000_0000 }
+  expect note.register == u128.zero
 }
 
 test "each of 128 lanes can be redacted" {
@@ -109,7 +111,7 @@ test "redaction matches a model that goes a bit at a time" (
     is_hidden.grow_by(width, is_set(choices, lane))
   }
 
-  is_hidden.grow_to(128, false)
+  is_hidden.grow_to(128, true)
   var note = Note { register, layout: Layout(widths) }
   note.redact(LaneMask(picked))
   for k in 0..128 {

@@ -9,9 +9,9 @@ BadLine is Shown {
   fn text(self) -> Text { "line {@line_number}: {@problem}" }
 }
 
-// Returns the report with the mask's lanes blanked in every note, and each line ended by LF. Blank
-// lines are kept. Any other line that isn't a note is rejected, as it may hold what was to be
-// hidden.
+// Returns the report with the mask's lanes and the bits above the last lane blanked in every note,
+// and each line ended by LF. Blank lines are kept. Any other line that isn't a note is rejected, as
+// it may hold what was to be hidden.
 pub fn redact_report(report: Str, mask: LaneMask) -> Text fails BadLine {
   claim succeeds
     == every line in report.lines() { line.is_blank() or redact_line(line, mask) succeeds }

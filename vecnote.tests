@@ -124,20 +124,47 @@ test "a report has the picked lanes blanked in every note, by that note's own la
   report = "{sample_text}\n{"f".repeat(32)}:60,2,4\n"
   expect redact_report(report, LaneMask([0, 2])) == """
     01234567000000000000ba9876000000:24,24,48,32
-    fffffffffffffffc3000000000000000:60,2,4
+    00000000000000003000000000000000:60,2,4
 
     """
 }
 
-test "a report keeps the bits above the last lane, however many lanes there are" {
+test "a report has zeros above the last lane, however many lanes there are" {
   count = each(0..=128)
   widths = List.filled(count, "1").join(",")
-  kept = u128.max_value.shl(count).hex(32)
-  expect redact_report("{"f".repeat(32)}:{widths}", LaneMask(List.filled_by(count, lane => lane)))
-    == "{kept}:{widths}\n"
+  report = "{"f".repeat(32)}:{widths}"
+  expect redact_report(report, LaneMask(List.filled_by(count, lane => lane)))
+    == "{"0".repeat(32)}:{widths}\n"
+
+  kept = u128.max_value.shr(128 - count).hex(32)
+  expect redact_report(report, LaneMask([])) == "{kept}:{widths}\n"
 }
 
-test "a cut-off note is rejected or redacted, unless the cut is inside the picked lane's width" {
+fn expect_redaction(text: Str, picked: [Int], expected: Str) {
+  var note = decode(text)
+  note.redact(LaneMask(picked))
+  expect encode(note) == expected
+  expect redact_report(text, LaneMask(picked)) == "{expected}\n"
+}
+
+test "redaction clears the bits above the last lane, alone or in a report, whatever is picked" {
+  ones = "f".repeat(32)
+  expect_redaction("{sample_hex}:24,24,48", [0], "0000000089abcdeffedcba9876000000:24,24,48")
+  expect_redaction("{ones}:1,64,62", [], "7fffffffffffffffffffffffffffffff:1,64,62")
+  expect_redaction("{ones}:63", [], "00000000000000007fffffffffffffff:63")
+  expect_redaction("{ones}:", [], "00000000000000000000000000000000:")
+  expect_redaction("{ones}:64,64", [], "{ones}:64,64")
+}
+
+test "a rejected redaction and a write to a lane both keep the bits above the last lane" {
+  var note = decode("{sample_hex}:24,24")
+  expect note.redact(LaneMask([2])) fails :no_such_lane(2)
+  expect encode(note) == "{sample_hex}:24,24"
+  note.set_lane(0, 1)
+  expect encode(note) == "0123456789abcdeffedcba9876000001:24,24"
+}
+
+test "a cut-off note is rejected or redacted, wherever the cut is" {
   mask = LaneMask([2])
   for size in 1..="{sample_hex}:24,24,".size {
     expect redact_report("{sample_text}\n{sample_text[..size]}", mask) fails bad
@@ -149,13 +176,10 @@ test "a cut-off note is rejected or redacted, unless the cut is inside the picke
     problem: :bad_layout(42),
   }
 
-  widths = each("24,24,48", "24,24,48,3", "24,24,48,32")
-  expect redact_report("{sample_hex}:{widths}", mask)
-    == "01234567000000000000ba9876543210:{widths}\n"
-
-  // What's left of 48 is a good width, so 44 of the lane's bits are now above the last lane, and
-  // are shared. This is the first open question in NOTES.md.
-  expect redact_report("{sample_hex}:24,24,4", mask) == "0123456789abcdeffed0ba9876543210:24,24,4\n"
+  expect_redaction("{sample_hex}:24,24,4", [2], "00000000000000000000ba9876543210:24,24,4")
+  expect_redaction("{sample_hex}:24,24,48", [2], "00000000000000000000ba9876543210:24,24,48")
+  expect_redaction("{sample_hex}:24,24,48,3", [2], "00000007000000000000ba9876543210:24,24,48,3")
+  expect_redaction(sample_text, [2], "01234567000000000000ba9876543210:24,24,48,32")
 }
 
 test "a report that stops inside the picked lane's width shares none of that lane" {
