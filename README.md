@@ -34,7 +34,7 @@ demo/main.stet also redacts a report and handles a rejected note. Build it with
 | Call | What it does |
 |-|-|
 | `decode(text)`, `encode(note)` | Reads or writes one note, with no line ending. |
-| `redact_report(text, mask)` | Returns the report with the mask's lanes blanked in every note. |
+| `redact_report(text, mask)` | Returns the report with every note redacted. |
 | `Layout(widths)` | Makes a layout. It has `lane_count`, `widths()` and `add_lane(width)`. |
 | `layout.field(lane)` | Gives a lane's `start`, `width` and `max_value()`. The lane has to exist. |
 | `Note { register, layout }` | Makes a note from a `U128`. |
@@ -43,14 +43,16 @@ demo/main.stet also redacts a report and handles a rejected note. Build it with
 | `note.set_lane(i, value)` | Writes a lane. A value that's too large is rejected. |
 | `LaneMask(lanes)`, `LaneMask { bits }` | Picks lanes by number, or by a `U128` whose bit i is lane i. |
 | `mask.picks(lane)`, `mask.first_from(lane)` | Tests one lane, or finds the first picked one from there on. |
-| `note.redact(mask)` | Blanks the picked lanes. They all have to exist. |
+| `note.redact(mask)` | Blanks the picked lanes, which all have to exist, and any bits above the last lane. |
 
 If the widths add up to less than 128, the bits above the last lane are in no lane, and
-**redaction keeps them**. To give each register its own mask, decode and redact the lines yourself.
+**redaction clears them**, even if the mask picks nothing. That keeps a note that was cut short from
+giving away a picked lane. To share those bits, give them a lane. Decoding, encoding and writing a
+lane keep them. To give each register its own mask, decode and redact the lines yourself.
 
-**A note that was cut short can leak a picked lane.** If `24,24,48,32` is cut to `24,24,4`, it's
-still a good note, and redacting lane 2 blanks only 4 of the 48 bits. So if a report may have been
-cut, decode its lines first, and check that each has the layout that you expect.
+**Other damage to the widths isn't found, and can leak a picked lane.** If `24,24,48,32` loses a
+digit and becomes `24,2,48,32`, it's still a good note, but its lanes are in the wrong places, and
+redacting lane 2 blanks the wrong bits. Nothing in the note shows that.
 
 A call that's rejected changes nothing, and fails with a `Problem`, such as `:bad_hex(position)` or
 `:too_wide(lane)`. problem.stet lists them. Positions and lanes are counted from 0. `redact_report`
@@ -61,8 +63,10 @@ These hold for every register, layout, note and report.
 - A lane's value is exactly its bits of the register. Writing back the value that was read leaves
   the register unchanged, and writing any value changes no bit outside that lane.
 - A note that's made from lanes has those lanes, and zeros above the last one.
-- Redaction clears every bit of the picked lanes, and changes no other bit, not even above the last
-  lane. It succeeds whenever the layout has all of the picked lanes.
+- Redaction leaves the layout and the lanes that weren't picked unchanged, and clears every other
+  bit of the register. It succeeds whenever the layout has all of the picked lanes.
+- Wherever a good note is cut short, redacting what's left, alone or as a line of a report, is
+  either rejected, or shares no bit of the lanes that the mask picks in the whole note.
 - Decoding an encoded note gives back the same register and layout.
 - A layout or a note is accepted exactly when it's well formed. Otherwise it's rejected with the
   first position or lane that's wrong, in the hex or in the list of widths.
@@ -75,8 +79,7 @@ These hold for every register, layout, note and report.
 - No input makes a call panic, short of running out of memory, or one of the mistakes in the next
   section.
 
-The proofs take each note's widths as written, so they don't show that a cut-off note is safe to
-share. They assume the claims of Stet's standard library, such as how it splits a text into lines.
+The proofs assume the claims of Stet's standard library, such as how it splits a text into lines.
 They cover the numbers in a `Problem` or a `BadLine`, and stop before its message. The compiler also
 checks that `decode` doesn't use the heap, though only in this package's own native build.
 
@@ -87,7 +90,8 @@ These mistakes in the calling program panic. No note or report can cause one ins
   `LaneCount` outside 0 to 128.
 
 ## What's only tested
-- Which cuts in a note are rejected, and which leak, for one sample.
+- That cutting a report's whole text at any byte, even between a CR and its LF, shares no picked
+  bit. The proof about cuts starts from the lines that are left.
 - The wording of the messages, and that each gives its problem's number.
 - That no other public name has a condition for its caller to meet (test/contracts.sh).
 - The demo.
