@@ -1,7 +1,12 @@
 # Notes
 
 ## Open questions
-None.
+- Does the rule about cuts cover a lane that only a line's mark picks? It can't, as the cases stand.
+  `v1 = H:24,24,48,32 blanked 0` may be cut to `v1 = H:24,24,4`, which has to be shared with its
+  lane 0, and nothing that's left shows that there was a mark. So rule 9 is about the plan's lanes.
+  A mark that this package wrote is safe to lose, since its lanes are zero already, but one that was
+  added by hand to hide a lane isn't. Withholding every register line that has no line ending would
+  close the gap, and would lose the other lanes of a note that was cut in its widths.
 
 ## Rules that must always hold
 1. A lane that I read is exactly its bits of the register, even if it crosses the middle.
@@ -16,12 +21,20 @@ None.
 7. No note, however damaged, crashes my debugger.
 8. Wherever a note is cut short, redacting what's left is either rejected, or shares no bit of the
    lanes that my mask picks in the whole note.
+9. Wherever a crash report is cut short, nothing is shared of a lane that my plan picks, or of the
+   hex of a note that's in a text line.
+10. Two crash reports that differ only in picked lanes give the same text and the same list of
+    withheld lines.
+11. A register line that isn't withheld keeps every lane that wasn't picked, and a text line that
+    isn't withheld is unchanged.
+12. No crash report is rejected. A line that can't be shared is withheld, and I'm told its number
+    and why.
 
 ## Other rules
 - A note is 32 hex digits, a colon, and the widths with commas between them. Lane 0 is the lowest
   bits.
-- A report is one note on each line, with no register names or free text. Any other line that isn't
-  blank is rejected, since passing it on could share a damaged note unredacted.
+- A plain report is one note on each line, with no register names or free text. Any other line that
+  isn't blank is rejected, since passing it on could share a damaged note unredacted.
 - A mask that picks a lane which the layout doesn't have is rejected, since it was probably meant
   for another layout, and would leave the secret in place.
 - Hex is read in either case, and written in lower case. It has no `0x`, and a note has no spaces.
@@ -31,6 +44,21 @@ None.
 - Digits that a stray character cuts short still count as a lane, so `48,48,48;32` is rejected for
   lane 2. Zeros alone don't, since they may begin a good width, so `0x10` is rejected at the `x`.
 - A list of widths that ends in a comma is malformed at the position just past its end.
-- A report's lines may end in LF or CR LF, and it may begin with a byte order mark. The redacted
-  report ends every line in LF, has no mark, and has an empty line for each blank one.
-- One line that's rejected rejects the whole report, and none of it is returned.
+- In either kind of report, lines may end in LF or CR LF, and a byte order mark at the start is
+  dropped. The redacted report ends every line in LF, and has an empty line for each blank one.
+- One line that's rejected rejects the whole of a plain report, and none of it is returned.
+- A plan gives each register a name and a mask. A name is 1 to 16 ASCII letters, digits or
+  underscores, and case matters. The first bad or repeated name rejects the plan, with its place.
+- A crash report's register line is a name from the plan, `=` and a note. Spaces and tabs before the
+  note are copied, and those at the end of the line are dropped. If there's no note, those after the
+  `=` are at the end of the line, so `acc = ` gives `acc =[withheld]`.
+- If any lane was picked, the note is followed by a mark, such as ` blanked 0,2`. The lanes of a
+  mark that's already there count as picked too.
+- A mark has to be exactly as it would be written. One with a leading zero, a lane out of order or a
+  lane above 127 is part of the note, and makes it malformed.
+- A note that's malformed, or lacks a picked lane, becomes `[withheld]`, along with any mark. If it
+  lacks several, the lowest is named, whether the plan or the mark picked it.
+- Any other line is text. It becomes `[withheld]` if it has more than 16 hex digits in a row, or if
+  it's the last line, has no line ending and ends in a hex digit.
+- A CR with no LF after it isn't a line ending, so a register line that's cut between the two is
+  withheld as malformed.
