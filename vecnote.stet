@@ -18,11 +18,14 @@ import ./bits
 import ./layout as layouts
 import ./mask as masks
 import ./note as notes
+import ./plan as plans
 import ./problem as problems
 
+pub type BadPlan = plans.BadPlan
 pub type Field = bits.Field
 pub type LaneCount = layouts.LaneCount
 pub type LaneMask = masks.LaneMask
 pub type Layout = layouts.Layout
 pub type Note = notes.Note
+pub type Plan = plans.Plan
 pub type Problem = problems.Problem
