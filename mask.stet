@@ -46,3 +46,10 @@ pub fn LaneMask.first_from(self, start: Int) -> Int? {
   prove every k in lowest..128 { bit(rest, k - lowest) == bit(@bits, k) }
   if rest == u128.zero { none } else { lowest + rest.trailing_zeros() }
 }
+
+// The lanes that either mask picks.
+internal fn LaneMask.union(self, other: LaneMask) -> LaneMask {
+  claim every lane in 0..128 { result.picks(lane) == (@picks(lane) or other.picks(lane)) }
+
+  LaneMask { bits: @bits.bit_or(other.bits) }
+}

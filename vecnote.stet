@@ -7,7 +7,7 @@
 
 pub module
 
-part decode, encode, report, proofs/cuts, proofs/round_trip, proofs/secrecy
+part crash, decode, encode, report, proofs/cuts, proofs/round_trip, proofs/secrecy
 
 must be proved
 must not panic
@@ -16,6 +16,7 @@ import codec
 import u128 { U128 }
 import ./bits
 import ./layout as layouts
+import ./mark as marks
 import ./mask as masks
 import ./note as notes
 import ./plan as plans
