@@ -40,9 +40,16 @@ type Replacement = nothing | redacted(Note, LaneMask) | withheld(WithheldReason)
 // Returns the report with each of the plan's registers redacted and marked, and each line ended by
 // LF. Text is copied. Whatever may hold a secret and can't be redacted is withheld, and listed.
 pub fn redact_crash_report(report: Str, plan: Plan) -> RedactedCrashReport {
+  spec count = report.lines().size
+  claim result.text == text_of_first(count, report, plan)
+  claim result.withheld == withheld_of_first(count, report, plan)
+
   lines = report.lines()
   var text = "", withheld = List<WithheldLine>()
   for index, line in lines {
+    invariant text == text_of_first(index, report, plan)
+    invariant withheld == withheld_of_first(index, report, plan)
+
     may_be_cut = index == lines.size - 1 and not report.ends_with("\n")
     shared = share_line(line, plan, may_be_cut)
     add_line(edit text, shared)
@@ -55,6 +62,14 @@ pub fn redact_crash_report(report: Str, plan: Plan) -> RedactedCrashReport {
 }
 
 fn share_line(line: Str, plan: Plan, may_be_cut: Bool) -> SharedLine {
+  claim if read_register_line(line, plan) is some(register) {
+    result.copied == register.head and is_replaced(register, result.rest)
+  } else if has_long_hex(line) or (may_be_cut and ends_in_hex(line)) {
+    result.copied == "" and result.rest is :withheld(:may_hold_register)
+  } else {
+    result.rest is :nothing and result.copied == if line.is_blank() { "" } else { line }
+  }
+
   if read_register_line(line, plan) is some(register) {
     note = redact_line(register.note, register.mask) catch problem {
       return SharedLine { copied: register.head, rest: :withheld(:bad_note(problem)) }
@@ -71,6 +86,24 @@ fn share_line(line: Str, plan: Plan, may_be_cut: Bool) -> SharedLine {
 }
 
 fn read_register_line(line: Str, plan: Plan) -> RegisterLine? {
+  // Read from the left, the line has any spaces, a name from the plan, any spaces, and `=`.
+  claim every byte: u8 { spaces.has(byte) == (byte == ' ' or byte == '\t') }
+  spec name_start = line.bytes.skip(0, spaces)
+  spec name_end = line.bytes.skip(name_start, plans.name_chars)
+  spec sign = line.bytes.skip(name_end, spaces)
+  spec listed = plan.mask_for(line[name_start..name_end])
+  claim (result is not none) == (listed is not none and line.get(sign) == '=')
+
+  // The note and its mark are what's left, without the spaces at either end.
+  claim if result is some(register) and listed is some(picked) {
+    end = line.trim_end_chars(spaces).size
+    start = min(line.bytes.skip(sign + 1, spaces), end)
+    (alone, more) = marks.split_mark(line[start..end])
+    register.head == line[..start]
+      and register.note == alone
+      and register.mask == picked.union(more)
+  }
+
   trimmed = line.trim_end_chars(spaces)
   (name, after) = trimmed.cut('=')
   rest = (try after).trim_start_chars(spaces)
@@ -80,16 +113,27 @@ fn read_register_line(line: Str, plan: Plan) -> RegisterLine? {
 }
 
 fn may_hold_register(text: [u8], may_be_cut: Bool) -> Bool {
+  claim result == (has_long_hex(text) or (may_be_cut and ends_in_hex(text)))
+
   var run = 0
-  for byte in text {
+  for at, byte in text {
+    invariant 0 <= run <= min(at, 16) and is_hex_run(text, at - run, run)
+    invariant run == at or digit_of(text[at - run - 1]) >= 16
+    invariant every start in 0..at - 16 { not is_hex_run(text, start, 17) }
+
     run = if byte.to_digit(16) is none { 0 } else { run + 1 }
-    if run > max_hex_run { return true }
+    if run > max_hex_run {
+      prove is_hex_run(text, at - 16, 17)
+      return true
+    }
   }
 
   may_be_cut and run > 0
 }
 
 fn add_line(edit out: Text, line: SharedLine) {
+  claim out == old out + written_line(line)
+
   out.add(line.copied)
   match line.rest {
     :nothing => {}
@@ -102,3 +146,58 @@ fn add_line(edit out: Text, line: SharedLine) {
 
   out.push('\n')
 }
+
+// What's shared of the report's line at this index.
+spec fn shared_at(index: Int, report: Str, plan: Plan) -> SharedLine {
+  require 0 <= index < report.lines().size
+
+  is_last = index == report.lines().size - 1
+  share_line(report.lines()[index], plan, is_last and not report.ends_with("\n"))
+}
+
+spec fn text_of_first(count: Int, report: Str, plan: Plan) -> [u8] {
+  require 0 <= count <= report.lines().size
+
+  if count == 0 { return [] }
+  text_of_first(count - 1, report, plan) + written_line(shared_at(count - 1, report, plan))
+}
+
+spec fn withheld_of_first(count: Int, report: Str, plan: Plan) -> [WithheldLine] {
+  require 0 <= count <= report.lines().size
+
+  if count == 0 { return [] }
+  before = withheld_of_first(count - 1, report, plan)
+  :withheld(reason) = shared_at(count - 1, report, plan).rest else return before
+  before + [WithheldLine { line_number: count, reason }]
+}
+
+spec fn written_line(line: SharedLine) -> [u8] {
+  rest = match line.rest {
+    :nothing => []
+    :redacted(note, mask) => written(note) + marks.written_mark(mask)
+    :withheld(_) => "[withheld]".bytes
+  }
+
+  line.copied.bytes + rest + ['\n']
+}
+
+// Whether the note is redacted with the line's mask, or withheld for the problem that it has alone.
+spec fn is_replaced(register: RegisterLine, rest: Replacement) -> Bool {
+  match rest {
+    :redacted(note, mask) =>
+      mask == register.mask and redact_line(register.note, mask) returns alone and note == alone
+    :withheld(:bad_note(problem)) =>
+      redact_line(register.note, register.mask) fails alone and problem == alone
+    else => false
+  }
+}
+
+spec fn is_hex_run(text: [u8], start: Int, size: Int) -> Bool {
+  0 <= start <= text.size - size and every at in start..start + size { digit_of(text[at]) < 16 }
+}
+
+spec fn has_long_hex(text: [u8]) -> Bool {
+  any start in 0..text.size { is_hex_run(text, start, 17) }
+}
+
+spec fn ends_in_hex(text: [u8]) -> Bool { text.size > 0 and digit_of(text[text.size - 1]) < 16 }

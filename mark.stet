@@ -3,7 +3,6 @@
 //     01234567000000000000ba9876000000:24,24,48,32 blanked 0,2
 
 import u128
-import ./bits { register_width }
 import ./mask { LaneMask }
 
 const opening = " blanked "
@@ -12,13 +11,18 @@ const opening = " blanked "
 pub fn add_mark(edit out: Text, mask: LaneMask) {
   claim out == old out + written_mark(mask)
 
-  var is_first = true
-  for lane in 0..register_width {
-    if mask.picks(lane) {
-      out.add(if is_first { opening } else { "," })
-      out.add_int(lane)
-      is_first = false
-    }
+  var next = mask.first_from(0), separator = opening
+  while next is some(lane) {
+    invariant if next is some(first) { mask.picks(first) }
+    invariant out == old out + written_lanes(picked_below(mask, next else 128))
+    invariant separator == if picked_below(mask, next else 128).size == 0 { opening } else { "," }
+    decreases 128 - (next else 128)
+
+    out.add(separator)
+    out.add_int(lane)
+    separator = ","
+    next = mask.first_from(lane + 1)
+    proof next_picked(mask, lane, next else 128)
   }
 }
 
@@ -44,10 +48,29 @@ fn read_mark(text: Str) -> LaneMask? {
   if written == text { mask } else { none }
 }
 
-pub spec fn written_mark(mask: LaneMask) -> [u8] {
-  lanes = range_list(0, 128).filter(lane => mask.picks(lane))
+pub spec fn written_mark(mask: LaneMask) -> [u8] { written_lanes(picked_below(mask, 128)) }
+
+spec fn picked_below(mask: LaneMask, end: Int) -> [Int] {
+  require 0 <= end <= 128
+
+  range_list(0, end).filter(lane => mask.picks(lane))
+}
+
+spec fn written_lanes(lanes: [Int]) -> [u8] {
   if lanes.size == 0 { return [] }
   " blanked ".bytes
     + signed_decimal(lanes[0])
     + lanes[1..].flat_map(lane => [','] + signed_decimal(lane))
+}
+
+proof fn next_picked(mask: LaneMask, lane: Int, next: Int) {
+  require mask.picks(lane), lane < next <= 128
+  require every between in lane + 1..next { not mask.picks(between) }
+
+  spec before = picked_below(mask, lane)
+  claim picked_below(mask, next) == before + [lane]
+  claim written_lanes(before + [lane])
+    == written_lanes(before)
+      + (if before.size == 0 { opening } else { "," }).bytes
+      + signed_decimal(lane)
 }

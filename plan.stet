@@ -3,7 +3,7 @@
 import ./mask { LaneMask }
 
 const max_name_size = 16
-const name_chars = ascii_set_where(c => c is 'a'..='z' | 'A'..='Z' | '0'..='9' | '_')
+pub const name_chars = ascii_set_where(c => c is 'a'..='z' | 'A'..='Z' | '0'..='9' | '_')
 
 pub type Plan { masks: Map<Text, LaneMask> }
   claim every name, _ in @masks { is_name(name) }
