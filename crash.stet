@@ -4,6 +4,8 @@ part of vecnote
 
 const spaces = ascii_set(" \t")
 
+claim every byte: u8 { spaces.has(byte) == (byte == ' ' or byte == '\t') }
+
 // A 64-bit address has this many hex digits, so it's shared, and a register's 32 aren't.
 const max_hex_run = 16
 
@@ -87,7 +89,6 @@ fn share_line(line: Str, plan: Plan, may_be_cut: Bool) -> SharedLine {
 
 fn read_register_line(line: Str, plan: Plan) -> RegisterLine? {
   // Read from the left, the line has any spaces, a name from the plan, any spaces, and `=`.
-  claim every byte: u8 { spaces.has(byte) == (byte == ' ' or byte == '\t') }
   spec name_start = line.bytes.skip(0, spaces)
   spec name_end = line.bytes.skip(name_start, plans.name_chars)
   spec sign = line.bytes.skip(name_end, spaces)

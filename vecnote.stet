@@ -7,7 +7,8 @@
 
 pub module
 
-part crash, decode, encode, report, proofs/cuts, proofs/round_trip, proofs/secrecy
+part crash, decode, encode, report
+part proofs/crash_secrecy, proofs/cuts, proofs/round_trip, proofs/secrecy
 
 must be proved
 must not panic
