@@ -88,17 +88,12 @@ fn share_line(line: Str, plan: Plan, may_be_cut: Bool) -> SharedLine {
 }
 
 fn read_register_line(line: Str, plan: Plan) -> RegisterLine? {
-  // Read from the left, the line has any spaces, a name from the plan, any spaces, and `=`.
-  spec name_start = line.bytes.skip(0, spaces)
-  spec name_end = line.bytes.skip(name_start, plans.name_chars)
-  spec sign = line.bytes.skip(name_end, spaces)
-  spec listed = plan.mask_for(line[name_start..name_end])
-  claim (result is not none) == (listed is not none and line.get(sign) == '=')
+  claim (result is not none) == (planned_mask(line, plan) is not none)
 
   // The note and its mark are what's left, without the spaces at either end.
-  claim if result is some(register) and listed is some(picked) {
+  claim if result is some(register) and planned_mask(line, plan) is some(picked) {
     end = line.trim_end_chars(spaces).size
-    start = min(line.bytes.skip(sign + 1, spaces), end)
+    start = min(line.bytes.skip(sign_of(line) + 1, spaces), end)
     (alone, more) = marks.split_mark(line[start..end])
     register.head == line[..start]
       and register.note == alone
@@ -148,12 +143,25 @@ fn add_line(edit out: Text, line: SharedLine) {
   out.push('\n')
 }
 
+// The plan's mask, if the line begins with any spaces, a name from the plan, any spaces, and `=`.
+spec fn planned_mask(line: Str, plan: Plan) -> LaneMask? {
+  if line.get(sign_of(line)) != '=' { return none }
+  plan.mask_for(line[name_start_of(line)..name_end_of(line)])
+}
+
+spec fn name_start_of(line: [u8]) -> Int { line.skip(0, spaces) }
+spec fn name_end_of(line: [u8]) -> Int { line.skip(name_start_of(line), plans.name_chars) }
+spec fn sign_of(line: [u8]) -> Int { line.skip(name_end_of(line), spaces) }
+
 // What's shared of the report's line at this index.
 spec fn shared_at(index: Int, report: Str, plan: Plan) -> SharedLine {
   require 0 <= index < report.lines().size
 
-  is_last = index == report.lines().size - 1
-  share_line(report.lines()[index], plan, is_last and not report.ends_with("\n"))
+  share_line(report.lines()[index], plan, is_unended(index, report))
+}
+
+spec fn is_unended(index: Int, report: Str) -> Bool {
+  index == report.lines().size - 1 and not report.ends_with("\n")
 }
 
 spec fn text_of_first(count: Int, report: Str, plan: Plan) -> [u8] {

@@ -8,7 +8,7 @@
 pub module
 
 part crash, decode, encode, report
-part proofs/crash_secrecy, proofs/cuts, proofs/round_trip, proofs/secrecy
+part proofs/crash_cuts, proofs/crash_secrecy, proofs/cuts, proofs/round_trip, proofs/secrecy
 
 must be proved
 must not panic

@@ -39,7 +39,7 @@ proof fn first_lines_leave_no_trace(count: Int, a: Str, b: Str, plan: Plan) {
 
   if count > 0 {
     first_lines_leave_no_trace(count - 1, a, b, plan)
-    may_be_cut = count == a.lines().size and not a.ends_with("\n")
+    may_be_cut = is_unended(count - 1, a)
     crash_line_leaves_no_trace(a.lines()[count - 1], b.lines()[count - 1], plan, may_be_cut)
   }
 }

@@ -1,0 +1,174 @@
+// The proof that a crash report which was cut short gives away no secret.
+
+part of vecnote
+
+// Wherever a crash report is cut, each line that's shared keeps the secrets of the whole line.
+pub proof fn cut_crash_report_shares_no_secret(whole: Str, cut: Str, plan: Plan, index: Int) {
+  require whole.starts_with(cut), 0 <= index < cut.lines().size
+
+  spec line = cut.lines()[index]
+  spec may_be_cut = is_unended(index, cut)
+  claim index < whole.lines().size
+  claim copies_no_note(whole.lines()[index], share_line(line, plan, may_be_cut))
+  claim shares_no_picked_bit(whole.lines()[index], share_line(line, plan, may_be_cut), plan)
+
+  lines_are_cut(whole, cut, index)
+  cut_line_copies_no_note(whole.lines()[index], line, plan, may_be_cut)
+  cut_line_shares_no_picked_bit(whole.lines()[index], line, plan, may_be_cut)
+}
+
+// Whether what's copied is the start of the whole line, and stops before any 32 hex digits in it.
+spec fn copies_no_note(whole: Str, shared: SharedLine) -> Bool {
+  is_start_of(whole, shared.copied)
+    and every at in 0..shared.copied.size { not is_hex_run(whole, at, 32) }
+}
+
+// Whether a note is only shared from a register line, and without the lanes that the plan picks in
+// the whole note. Any bit that's set was set there too, so none was moved out of those lanes.
+spec fn shares_no_picked_bit(whole: Str, shared: SharedLine, plan: Plan) -> Bool {
+  :redacted(note, _) = shared.rest else return true
+  register = read_register_line(whole, plan) else return false
+  planned = planned_mask(whole, plan) else return false
+  if decode(register.note) returns original {
+    every k in 0..128 {
+      if bits.bit(note.register, k) {
+        bits.bit(original.register, k) and not notes.is_picked(original.layout, planned, k)
+      }
+    }
+  } else {
+    true
+  }
+}
+
+// A line that's cut between a CR and its LF keeps the CR.
+spec fn is_start_of(whole: [u8], cut: [u8]) -> Bool { (whole + ['\r']).starts_with(cut) }
+
+spec fn is_left_of(whole: [u8], cut: [u8], may_be_cut: Bool) -> Bool {
+  is_start_of(whole, cut) and (may_be_cut or cut.size == whole.size)
+}
+
+// A cut only changes the last line that's left, and only if that has lost its ending.
+proof fn lines_are_cut(whole: Str, cut: Str, index: Int) {
+  require whole.starts_with(cut), 0 <= index < cut.lines().size
+
+  claim index < whole.lines().size
+  claim is_left_of(whole.lines()[index], cut.lines()[index], is_unended(index, cut))
+
+  byte_lines_are_cut(whole, cut, index)
+  byte_lines_are_cut(whole, cut, 0)
+}
+
+proof fn byte_lines_are_cut(whole: [u8], cut: [u8], index: Int) {
+  require whole.starts_with(cut), 0 <= index < cut.line_list().size
+  decreases index
+
+  claim index < whole.line_list().size
+  claim is_left_of(
+    whole.line_list()[index],
+    cut.line_list()[index],
+    index == cut.line_list().size - 1 and not cut.ends_with("\n"),
+  )
+
+  end = cut.find_or_end('\n')
+  if end < cut.size {
+    prove whole.find_or_end('\n') == end
+    if index > 0 {
+      byte_lines_are_cut(whole[end + 1..], cut[end + 1..], index - 1)
+    }
+  }
+}
+
+proof fn cut_line_copies_no_note(whole: Str, cut: Str, plan: Plan, may_be_cut: Bool) {
+  require is_left_of(whole, cut, may_be_cut)
+
+  claim copies_no_note(whole, share_line(cut, plan, may_be_cut))
+
+  if read_register_line(cut, plan) is some(register) {
+    head_has_no_note(whole, cut, plan)
+  } else if not may_hold_register(cut, may_be_cut) {
+    prove every at in 0..cut.size { not is_hex_run(whole, at, 32) } by {
+      cut_hex_is_found(whole, cut, may_be_cut, at)
+    }
+  }
+}
+
+proof fn cut_hex_is_found(whole: [u8], cut: [u8], may_be_cut: Bool, at: Int) {
+  require is_left_of(whole, cut, may_be_cut), 0 <= at < cut.size
+
+  claim if is_hex_run(whole, at, 32) {
+    is_hex_run(cut, at, 17) or (may_be_cut and ends_in_hex(cut))
+  }
+}
+
+// A name is too short to hold a note's hex.
+proof fn head_has_no_note(whole: Str, cut: Str, plan: Plan) {
+  require is_start_of(whole, cut)
+
+  claim if read_register_line(cut, plan) is some(register) {
+    is_start_of(whole, register.head)
+      and every at in 0..register.head.size { not is_hex_run(whole, at, 32) }
+  }
+
+  if planned_mask(cut, plan) is not none {
+    prove name_end_of(cut) - name_start_of(cut) <= 16
+    prove name_end_of(cut) < whole.size and digit_of(whole[name_end_of(cut)]) >= 16
+  }
+}
+
+proof fn cut_line_shares_no_picked_bit(whole: Str, cut: Str, plan: Plan, may_be_cut: Bool) {
+  require is_start_of(whole, cut)
+
+  claim shares_no_picked_bit(whole, share_line(cut, plan, may_be_cut), plan)
+
+  if read_register_line(cut, plan) is some(left) and decode(left.note) succeeds {
+    cut_register_is_the_same(whole, cut, plan)
+    note_has_no_spaces(left.note)
+    note_is_in_its_line(cut, plan)
+    note_is_in_its_line(whole, plan)
+    if read_register_line(whole, plan) is some(register) {
+      prove register.head.size == left.head.size
+      prove register.note.starts_with(left.note)
+      cut_note_shares_no_picked_bit(register.note, left.note, left.mask)
+    }
+  }
+}
+
+proof fn cut_register_is_the_same(whole: Str, cut: Str, plan: Plan) {
+  require is_start_of(whole, cut), planned_mask(cut, plan) is not none
+
+  claim sign_of(whole) == sign_of(cut) and planned_mask(whole, plan) == planned_mask(cut, plan)
+
+  prove name_start_of(whole) == name_start_of(cut)
+  prove name_end_of(whole) == name_end_of(cut)
+}
+
+// A note comes straight after its head, and runs up to a space or the end of the line.
+proof fn note_is_in_its_line(line: Str, plan: Plan) {
+  claim if read_register_line(line, plan) is some(register) {
+    start = register.head.size
+    end = start + register.note.size
+    end <= line.size
+      and line[start..end] == register.note
+      and (end == line.size or spaces.has(line[end]))
+  }
+}
+
+proof fn note_has_no_spaces(note: Str) {
+  require decode(note) succeeds
+
+  claim note.size > 0 and every byte in note.bytes { byte > ' ' }
+
+  if note.size > 33 { widths_have_no_spaces(none, note[33..]) }
+}
+
+proof fn widths_have_no_spaces(so_far: Int?, text: [u8]) {
+  require (so_far else 0) >= 0, widths_after(so_far, text) is not none
+  decreases text.size
+
+  claim every byte in text { byte > ' ' }
+
+  if text.size > 0 {
+    next: Int? = if '0' <= text[0] <= '9' { (so_far else 0) * 10 + text[0] - '0' } else { none }
+    widths_have_no_spaces(next, text[1..])
+  }
+}
