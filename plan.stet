@@ -60,10 +60,9 @@ pub spec fn is_plan(registers: [(Str, LaneMask)]) -> Bool {
 
 // Whether the plan gives each of these registers its own mask, and lists no other.
 pub spec fn Plan.has_just(self, registers: [(Str, LaneMask)]) -> Bool {
-  (every register in registers { @mask_for(register.0) == register.1 })
-    and every name, _ in @masks {
-      any register in registers { register.0 == name }
-    }
+  (every register in registers { @mask_for(register.0) == register.1 }) and every name: Text {
+    @mask_for(name) is none or any register in registers { register.0 == name }
+  }
 }
 
 // Whether this names the first entry that's wrong, and says what's wrong with it.
