@@ -8,7 +8,8 @@ A note is 32 hex digits, a colon, and the lanes' widths in bits:
 
 The highest digit comes first, and lane 0 is the lowest bits, so this note's lanes are `543210`,
 `ba9876`, `89abcdeffedc` and `01234567`. Each width is from 1 to 64, and together they're at most
-128. A report is a text with one note on each line.
+128. A plain report is a text with one note on each line. A crash report has text and named
+registers.
 
 ## Using it
 Add the package to your project with `stet add PATH/TO/vecnote debug/vecnote`, and then:
@@ -28,13 +29,15 @@ fn main() {
 }
 ```
 
-demo/main.stet also redacts a report and handles a rejected note. Build it with
+demo/main.stet also redacts both kinds of report and handles a rejected note. Build it with
 `stet build demo/main.stet -o tmp/demo`, and run `tmp/demo`.
 
 | Call | What it does |
 |-|-|
 | `decode(text)`, `encode(note)` | Reads or writes one note, with no line ending. |
-| `redact_report(text, mask)` | Returns the report with every note redacted. |
+| `redact_report(text, mask)` | Returns a plain report with every note redacted. |
+| `redact_crash_report(text, plan)` | Returns a crash report's redacted `text`, and the lines that were `withheld`. |
+| `Plan(registers)` | Makes a plan from `(name, mask)` pairs. `plan.mask_for(name)` looks one up. |
 | `Layout(widths)` | Makes a layout. It has `lane_count`, `widths()` and `add_lane(width)`. |
 | `layout.field(lane)` | Gives a lane's `start`, `width` and `max_value()`. The lane has to exist. |
 | `Note { register, layout }` | Makes a note from a `U128`. |
@@ -48,7 +51,7 @@ demo/main.stet also redacts a report and handles a rejected note. Build it with
 If the widths add up to less than 128, the bits above the last lane are in no lane, and
 **redaction clears them**, even if the mask picks nothing. That keeps a note that was cut short from
 giving away a picked lane. To share those bits, give them a lane. Decoding, encoding and writing a
-lane keep them. To give each register its own mask, decode and redact the lines yourself.
+lane keep them.
 
 **Other damage to the widths isn't found, and can leak a picked lane.** If `24,24,48,32` loses a
 digit and becomes `24,2,48,32`, it's still a good note, but its lanes are in the wrong places, and
@@ -58,30 +61,89 @@ A call that's rejected changes nothing, and fails with a `Problem`, such as `:ba
 `:too_wide(lane)`. problem.stet lists them. Positions and lanes are counted from 0. `redact_report`
 fails with a `BadLine`, which adds a line number that's counted from 1.
 
+## Crash reports
+A plan gives each register its own mask.
+
+```stet
+import debug/vecnote { LaneMask, Plan }
+
+const report = """
+  Trap at 0xffffffff8000ABCD
+  v1  = 0123456789abcdeffedcba9876543210:24,24,48,32
+  v2  = 0123456789abcdeffedcba9876543210:64,64
+  acc = 0123456789ab
+  """
+
+fn main() {
+  plan = Plan([("v1", LaneMask([2])), ("acc", LaneMask([]))])
+  shared = vecnote.redact_crash_report(report, plan)
+  Console.print(shared.text)
+  for line in shared.withheld { Console.print("{line}") }
+}
+```
+
+That prints:
+
+    Trap at 0xffffffff8000ABCD
+    v1  = 01234567000000000000ba9876543210:24,24,48,32 blanked 2
+    [withheld]
+    acc = [withheld]
+
+    line 3: the text may hold a register
+    line 4: malformed hex at position 12: expected 32 hex digits and a colon
+
+- A name is 1 to 16 ASCII letters, digits or underscores, and case matters. `Plan` fails with a
+  `BadPlan`, which is `:bad_name(place)` or `:repeated_name(place)`, counted from 0.
+- A register line is a name from the plan, `=` and a note, with any spaces or tabs around them. Its
+  note is redacted, and followed by a mark that lists any picked lanes, such as ` blanked 0,2`. If
+  the line already has a mark, those lanes count as picked too.
+- Any other line is text, and is copied, unless it has more than 16 hex digits in a row, or it's the
+  last line, has no line ending and ends in a hex digit. That catches some harmless text too, such
+  as a long build ID.
+- No crash report is rejected. Each withheld line has a `line_number`, counted from 1, and a
+  `reason`. That's `:may_hold_register` for text, or `:bad_note(problem)` for a note that's malformed
+  or lacks a picked lane, with positions counted from the note's start.
+
+**Text isn't understood, so a secret that's written any other way is shared,** such as one in
+decimal or in short groups of hex.
+
+**Put a secret lane in the plan, and don't rely on a mark to hide it.** A cut can remove a mark
+without a trace, and a lane that only the mark picked is then shared as it stands. A mark that this
+package wrote is safe to lose, since its lanes are zero already.
+
 ## What's proved
-These hold for every register, layout, note and report.
+These hold for every register, layout, note, plan and report.
 - A lane's value is exactly its bits of the register. Writing back the value that was read leaves
   the register unchanged, and writing any value changes no bit outside that lane.
 - A note that's made from lanes has those lanes, and zeros above the last one.
 - Redaction leaves the layout and the lanes that weren't picked unchanged, and clears every other
   bit of the register. It succeeds whenever the layout has all of the picked lanes.
-- Wherever a good note is cut short, redacting what's left, alone or as a line of a report, is
+- Wherever a good note is cut short, redacting what's left, alone or as a line of a plain report, is
   either rejected, or shares no bit of the lanes that the mask picks in the whole note.
 - Decoding an encoded note gives back the same register and layout.
 - A layout or a note is accepted exactly when it's well formed. Otherwise it's rejected with the
   first position or lane that's wrong, in the hex or in the list of widths.
 - A missing lane, a value that's too large and a wrong number of values each get their own problem,
   with the right lane or count. A call that's rejected changes nothing.
-- A redacted report has only its notes, each redacted as above, and blank lines, each on the line
-  that it came from. Two reports that differ only in the picked lanes are shared as the same text.
-- A report is rejected exactly when a line that isn't blank can't be decoded or redacted. The
+- A redacted plain report has only its notes, each redacted as above, and blank lines, each on the
+  line that it came from. Two that differ only in the picked lanes are shared as the same text.
+- A plain report is rejected exactly when a line that isn't blank can't be decoded or redacted. The
   failure has the number of the first such line, and that line's own problem.
+- A plan is accepted exactly when its names are good and none is repeated, and then gives just those
+  names their masks. Otherwise it's rejected with the place of the first entry that's wrong.
+- In a crash report, a register line's note is redacted as above and marked with the picked lanes,
+  or is withheld for the problem that it has alone. A text line is withheld exactly when it may hold
+  a register, and is otherwise unchanged, unless it's blank. Each line keeps its number, and the
+  list has just the withheld ones, in order.
+- Two crash reports whose good notes differ only in picked lanes give the same text and list.
+- Wherever a crash report's text is cut, even between a CR and its LF, it shares no bit of a lane
+  that the plan picks in a good note, and copies no digit from a run of 32 hex digits.
 - No input makes a call panic, short of running out of memory, or one of the mistakes in the next
   section.
 
 The proofs assume the claims of Stet's standard library, such as how it splits a text into lines.
-They cover the numbers in a `Problem` or a `BadLine`, and stop before its message. The compiler also
-checks that `decode` doesn't use the heap, though only in this package's own native build.
+They cover the numbers in a failure or a withheld line, and stop before its message. The compiler
+also checks that `decode` doesn't use the heap, though only in this package's own native build.
 
 ## What's checked at run time
 These mistakes in the calling program panic. No note or report can cause one inside the package.
@@ -89,9 +151,14 @@ These mistakes in the calling program panic. No note or report can cause one ins
 - Making or changing a `Field` so that it's not 1 to 64 bits inside the register, or making a
   `LaneCount` outside 0 to 128.
 
+A mark that's read is written back and compared on every call, so no other spelling is taken for one.
+
 ## What's only tested
-- That cutting a report's whole text at any byte, even between a CR and its LF, shares no picked
-  bit. The proof about cuts starts from the lines that are left.
+- That cutting a plain report's whole text at any byte, even between a CR and its LF, shares no
+  picked bit. That proof about cuts starts from the lines that are left.
+- That every mark which is spelled as it would be written is recognized.
+- That what's shared of a crash report doesn't depend on the hex of a note that's cut short, or of
+  one in a text line. The proof only says that none of it is copied.
 - The wording of the messages, and that each gives its problem's number.
 - That no other public name has a condition for its caller to meet (test/contracts.sh).
 - The demo.

@@ -1,12 +1,20 @@
-// Shows a crashed register's lanes, patches one, and redacts a report before it's shared.
+// Shows a crashed register's lanes, patches one, and redacts reports before they're shared.
 
-import vecnote { LaneMask, Note }
+import vecnote { LaneMask, Note, Plan }
 
 // Lane 2 holds a 48-bit session key, and crosses the middle of each register.
 const key_lane = 2
 const report = """
   0123456789abcdeffedcba9876543210:24,24,48,32
   deadbeef5ec2e75ec2e7000400000001:24,24,48,32
+  """
+
+// The plan leaves out v2, and the crash stopped this report inside the last note.
+const crash_report = """
+  Trap at 0xffffffff8000ABCD
+  v1  = 0123456789abcdeffedcba9876543210:24,24,48,32
+  v2  = 0123456789abcdeffedcba9876543210:64,64
+  acc = 0123456789ab
   """
 
 fn print_lanes(note: Note) {
@@ -27,6 +35,11 @@ fn main() {
   Console.print("\npatched:\n{vecnote.encode(note)}")
 
   Console.print("\nsafe to share:\n{vecnote.redact_report(report, LaneMask([key_lane]))}")
+
+  plan = Plan([("v1", LaneMask([key_lane])), ("acc", LaneMask([]))])
+  shared = vecnote.redact_crash_report(crash_report, plan)
+  Console.print("a whole crash report:\n{shared.text}")
+  for line in shared.withheld { Console.print("withheld {line}") }
 
   _ = vecnote.decode("0123456789abcdeffedcba9876543210:48,48,48") catch problem {
     Console.print("rejected: {problem}")

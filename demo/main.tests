@@ -17,6 +17,14 @@ test "the demo shows the lanes, and shares neither key" {
     01234567000000000000ba9876543210:24,24,48,32
     deadbeef000000000000000400000001:24,24,48,32
 
+    a whole crash report:
+    Trap at 0xffffffff8000ABCD
+    v1  = 01234567000000000000ba9876543210:24,24,48,32 blanked 2
+    [withheld]
+    acc = [withheld]
+
+    withheld line 3: the text may hold a register
+    withheld line 4: malformed hex at position 12: expected 32 hex digits and a colon
     rejected: lane 2 doesn't fit: the widths add up to more than 128 bits
 
     """
