@@ -55,7 +55,6 @@ proof fn lines_are_cut(whole: Str, cut: Str, index: Int) {
   claim is_left_of(whole.lines()[index], cut.lines()[index], is_unended(index, cut))
 
   byte_lines_are_cut(whole, cut, index)
-  byte_lines_are_cut(whole, cut, 0)
 }
 
 proof fn byte_lines_are_cut(whole: [u8], cut: [u8], index: Int) {
@@ -70,11 +69,8 @@ proof fn byte_lines_are_cut(whole: [u8], cut: [u8], index: Int) {
   )
 
   end = cut.find_or_end('\n')
-  if end < cut.size {
-    prove whole.find_or_end('\n') == end
-    if index > 0 {
-      byte_lines_are_cut(whole[end + 1..], cut[end + 1..], index - 1)
-    }
+  if end < cut.size and index > 0 {
+    byte_lines_are_cut(whole[end + 1..], cut[end + 1..], index - 1)
   }
 }
 
@@ -83,21 +79,13 @@ proof fn cut_line_copies_no_note(whole: Str, cut: Str, plan: Plan, may_be_cut: B
 
   claim copies_no_note(whole, share_line(cut, plan, may_be_cut))
 
-  if read_register_line(cut, plan) is some(register) {
-    head_has_no_note(whole, cut, plan)
-  } else if not may_hold_register(cut, may_be_cut) {
-    prove every at in 0..cut.size { not is_hex_run(whole, at, 32) } by {
-      cut_hex_is_found(whole, cut, may_be_cut, at)
-    }
+  // Text is withheld if it has any of a note's hex: either 17 digits are left, or the cut is in
+  // them.
+  prove every at in 0..cut.size {
+    if is_hex_run(whole, at, 32) { is_hex_run(cut, at, 17) or (may_be_cut and ends_in_hex(cut)) }
   }
-}
 
-proof fn cut_hex_is_found(whole: [u8], cut: [u8], may_be_cut: Bool, at: Int) {
-  require is_left_of(whole, cut, may_be_cut), 0 <= at < cut.size
-
-  claim if is_hex_run(whole, at, 32) {
-    is_hex_run(cut, at, 17) or (may_be_cut and ends_in_hex(cut))
-  }
+  head_has_no_note(whole, cut, plan)
 }
 
 // A name is too short to hold a note's hex.
@@ -110,7 +98,6 @@ proof fn head_has_no_note(whole: Str, cut: Str, plan: Plan) {
   }
 
   if planned_mask(cut, plan) is not none {
-    prove name_end_of(cut) - name_start_of(cut) <= 16
     prove name_end_of(cut) < whole.size and digit_of(whole[name_end_of(cut)]) >= 16
   }
 }
@@ -124,9 +111,8 @@ proof fn cut_line_shares_no_picked_bit(whole: Str, cut: Str, plan: Plan, may_be_
     cut_register_is_the_same(whole, cut, plan)
     note_has_no_spaces(left.note)
     note_is_in_its_line(cut, plan)
-    note_is_in_its_line(whole, plan)
     if read_register_line(whole, plan) is some(register) {
-      prove register.head.size == left.head.size
+      // What's left of the note has no spaces, so it can't reach into the whole line's mark.
       prove register.note.starts_with(left.note)
       cut_note_shares_no_picked_bit(register.note, left.note, left.mask)
     }
@@ -137,9 +123,6 @@ proof fn cut_register_is_the_same(whole: Str, cut: Str, plan: Plan) {
   require is_start_of(whole, cut), planned_mask(cut, plan) is not none
 
   claim sign_of(whole) == sign_of(cut) and planned_mask(whole, plan) == planned_mask(cut, plan)
-
-  prove name_start_of(whole) == name_start_of(cut)
-  prove name_end_of(whole) == name_end_of(cut)
 }
 
 // A note comes straight after its head, and runs up to a space or the end of the line.
