@@ -101,8 +101,8 @@ That prints:
   last line, has no line ending and ends in a hex digit. That catches some harmless text too, such
   as a long build ID.
 - No crash report is rejected. Each withheld line has a `line_number`, counted from 1, and a
-  `reason`. That's `:may_hold_register` for text, or `:bad_note(problem)` for a note that's malformed
-  or lacks a picked lane, with positions counted from the note's start.
+  `reason`. That's `:may_hold_register` for text, or `:bad_note(problem)` for a note that's
+  malformed or lacks a picked lane, with positions counted from the note's start.
 
 **Text isn't understood, so a secret that's written any other way is shared,** such as one in
 decimal or in short groups of hex.
@@ -151,7 +151,7 @@ These mistakes in the calling program panic. No note or report can cause one ins
 - Making or changing a `Field` so that it's not 1 to 64 bits inside the register, or making a
   `LaneCount` outside 0 to 128.
 
-A mark that's read is written back and compared on every call, so no other spelling is taken for one.
+That a mark is spelled exactly is checked on every call, by writing it back and comparing.
 
 ## What's only tested
 - That cutting a plain report's whole text at any byte, even between a CR and its LF, shares no
