@@ -1,13 +1,5 @@
 # Notes
 
-## Open questions
-- Does the rule about cuts cover a lane that only a line's mark picks? It can't, as the cases stand.
-  `v1 = H:24,24,48,32 blanked 0` may be cut to `v1 = H:24,24,4`, which has to be shared with its
-  lane 0, and nothing that's left shows that there was a mark. So rule 9 is about the plan's lanes.
-  A mark that this package wrote is safe to lose, since its lanes are zero already, but one that was
-  added by hand to hide a lane isn't. Withholding every register line that has no line ending would
-  close the gap, and would lose the other lanes of a note that was cut in its widths.
-
 ## Rules that must always hold
 1. A lane that I read is exactly its bits of the register, even if it crosses the middle.
 2. If I read a lane and write the same value back, the register is unchanged. Writing a lane never
@@ -29,6 +21,8 @@
     isn't withheld is unchanged.
 12. No crash report is rejected. A line that can't be shared is withheld, and I'm told its number
     and why.
+13. Only the plan keeps a lane secret for certain. A cut can remove a mark without a trace, and a
+    lane that only the mark picked is then shared as it stands. README.md warns me of that.
 
 ## Other rules
 - A note is 32 hex digits, a colon, and the widths with commas between them. Lane 0 is the lowest

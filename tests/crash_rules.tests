@@ -168,7 +168,7 @@ test "a note that loses its mark to a cut gives nothing away, if redaction wrote
   for size in 0..=first.size { expect not redact(first[..size]).text.contains("f") }
 }
 
-// This is the open question in NOTES.md.
+// Only the plan keeps a lane secret for certain, as rule 13 in NOTES.md says.
 test "a lane that only a hand-written mark picks is shared, if the mark is cut off" {
   expect redact("acc = {hex}:64,64 blanked 0").text
     == "acc = 0123456789abcdef0000000000000000:64,64 blanked 0\n"
