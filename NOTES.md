@@ -1,5 +1,13 @@
 # Notes
 
+## Open questions
+- How much of a crash report's text should the underscore form withhold? The ticket doesn't mention
+  text lines, but such a note has only 16 hex digits in a row, so it would be copied, against rule 9.
+  Text is now withheld if it has both halves, or may have been cut just after the underscore. All
+  other text is copied as before. That includes `ffffffff8000abcd_entry`, but also a damaged note
+  that has lost a digit from a half. Letting an underscore continue any run of hex would catch that,
+  and would withhold more harmless text.
+
 ## Rules that must always hold
 1. A lane that I read is exactly its bits of the register, even if it crosses the middle.
 2. If I read a lane and write the same value back, the register is unchanged. Writing a lane never
@@ -9,7 +17,7 @@
    is zero. That includes the bits above the last lane, even if I pick nothing.
 5. If I encode a register and decode the note, I get the same register and layout.
 6. A layout of more than 128 bits, or a note with malformed hex, is rejected, and I'm told the first
-   lane or character that's wrong.
+   lane or character that's wrong, counted in the note as I gave it.
 7. No note, however damaged, crashes my debugger.
 8. Wherever a note is cut short, redacting what's left is either rejected, or shares no bit of the
    lanes that my mask picks in the whole note.
@@ -23,10 +31,14 @@
     and why.
 13. Only the plan keeps a lane secret for certain. A cut can remove a mark without a trace, and a
     lane that only the mark picked is then shared as it stands. README.md warns me of that.
+14. A good note gives the same register and layout with the underscore as without it.
 
 ## Other rules
 - A note is 32 hex digits, a colon, and the widths with commas between them. Lane 0 is the lowest
   bits.
+- Wherever a note is read, it may have one underscore, between its 16th and 17th hex digits. It's
+  never written back. One anywhere else in the hex, or a second one, is malformed hex at its
+  position.
 - A plain report is one note on each line, with no register names or free text. Any other line that
   isn't blank is rejected, since passing it on could share a damaged note unredacted.
 - A mask that picks a lane which the layout doesn't have is rejected, since it was probably meant
@@ -34,7 +46,8 @@
 - Hex is read in either case, and written in lower case. It has no `0x`, and a note has no spaces.
 - A width is decimal, and may have leading zeros, which aren't written back.
 - A layout may have no lanes, and then the note ends at its colon.
-- A 33rd hex digit, or a missing colon, is malformed hex at position 32.
+- A 33rd hex digit, or a missing colon, is malformed hex at position 32, or at 33 in a note that has
+  the underscore.
 - Digits that a stray character cuts short still count as a lane, so `48,48,48;32` is rejected for
   lane 2. Zeros alone don't, since they may begin a good width, so `0x10` is rejected at the `x`.
 - A list of widths that ends in a comma is malformed at the position just past its end.
@@ -52,7 +65,8 @@
   lane above 127 is part of the note, and makes it malformed.
 - A note that's malformed, or lacks a picked lane, becomes `[withheld]`, along with any mark. If it
   lacks several, the lowest is named, whether the plan or the mark picked it.
-- Any other line is text. It becomes `[withheld]` if it has more than 16 hex digits in a row, or if
-  it's the last line, has no line ending and ends in a hex digit.
+- Any other line is text. It becomes `[withheld]` if it has more than 16 hex digits in a row, or 16
+  on each side of an underscore. So does a last line with no line ending, if it ends in a hex digit,
+  or in 16 of them and an underscore.
 - A CR with no LF after it isn't a line ending, so a register line that's cut between the two is
   withheld as malformed.
