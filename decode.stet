@@ -3,32 +3,42 @@
 part of vecnote
 
 const hex_size = 32
+const half_size = hex_size / 2
 
-// Reads one note, which has no line ending. Its hex may be in either case. A failure is about the
-// first thing that's wrong, reading from the left.
+// Reads one note, which has no line ending. Its hex may be in either case, and may have an
+// underscore between its two halves. A failure is about the first thing that's wrong, reading from
+// the left, and its position counts the underscore.
 pub fn decode(text: [u8]) -> Note fails Problem {
   claim never allocates
 
+  spec start = colon_of(text) + 1
   claim succeeds
-    == (has_hex(text) and listed_widths(text[33..]) is some(widths) and layouts.is_layout(widths))
+    == (has_hex(text)
+      and listed_widths(text[start..]) is some(widths)
+      and layouts.is_layout(widths))
   claim if succeeds {
-    is_hex_of(text, result.register) and listed_widths(text[33..]) == result.layout.width_list()
+    is_hex_of(text, result.register) and listed_widths(text[start..]) == result.layout.width_list()
   }
 
   claim if not has_hex(text) and fails problem { is_first_bad_hex(text, problem) }
-  claim if has_hex(text) and listed_widths(text[33..]) is some(widths) {
+  claim if has_hex(text) and listed_widths(text[start..]) is some(widths) {
     if fails problem { layouts.is_first_problem(widths, problem) }
   }
 
-  claim if has_hex(text) and fails problem { is_first_list_problem(text, 33, problem) }
+  claim if has_hex(text) and fails problem { is_first_list_problem(text, start, problem) }
 
-  register = read_register(text)
-  if text.get(hex_size) != ':' { fail :bad_hex(hex_size) }
-  Note { register, layout: read_layout(text, hex_size + 1) }
+  gap = if text.get(half_size) == '_' { 1 } else { 0 }
+  register = read_register(text, gap)
+  colon = hex_size + gap
+  if text.get(colon) != ':' { fail :bad_hex(colon) }
+  Note { register, layout: read_layout(text, colon + 1) }
 }
 
-fn read_register(text: [u8]) -> U128 fails Problem {
-  claim succeeds == (text.size >= 32 and every at in 0..32 { digit_of(text[at]) < 16 })
+// The gap is how many characters come between the two halves.
+fn read_register(text: [u8], gap: Int) -> U128 fails Problem {
+  proved require gap == colon_of(text) - 32
+
+  claim succeeds == is_hex_before(text, colon_of(text))
   claim if succeeds { is_hex_of(text, result) }
   claim if fails problem { is_first_bad_hex(text, problem) }
 
@@ -36,7 +46,8 @@ fn read_register(text: [u8]) -> U128 fails Problem {
   for i in 0..16 {
     invariant every done in 0..i { bytes[done] == byte_at(text, done) }
 
-    bytes[i] = u8(hex_digit(text, 2 * i) * 16 + hex_digit(text, 2 * i + 1))
+    at = if i < 8 { 2 * i } else { 2 * i + gap }
+    bytes[i] = u8(hex_digit(text, at) * 16 + hex_digit(text, at + 1))
   }
 
   U128 { high: bytes.load_be64(0), low: bytes.load_be64(8) }
@@ -98,29 +109,50 @@ fn read_layout(text: [u8], start: Size) -> Layout fails Problem {
   layout
 }
 
-// Whether the text begins with 32 hex digits and a colon.
+// Whether there's an underscore where the 17th hex digit would be.
+spec fn is_split(text: [u8]) -> Bool { text.size > 16 and text[16] == '_' }
+
+// Where the colon is due.
+spec fn colon_of(text: [u8]) -> Int {
+  if is_split(text) { 33 } else { 32 }
+}
+
+// Whether the text has only hex digits before `end`, apart from that one underscore.
+spec fn is_hex_before(text: [u8], end: Int) -> Bool {
+  0 <= end <= text.size
+    and every at in 0..end { digit_of(text[at]) < 16 or (at == 16 and is_split(text)) }
+}
+
+// Whether the text begins with 32 hex digits, which may be split, and a colon.
 spec fn has_hex(text: [u8]) -> Bool {
-  text.size >= 33 and (every at in 0..32 { digit_of(text[at]) < 16 }) and text[32] == ':'
+  colon = colon_of(text)
+  text.size > colon and is_hex_before(text, colon) and text[colon] == ':'
 }
 
 // Whether the problem names the first position at which the text departs from that.
 spec fn is_first_bad_hex(text: [u8], problem: Problem) -> Bool {
+  colon = colon_of(text)
   problem is :bad_hex(first)
-    and 0 <= first <= min(32, text.size)
-    and (every at in 0..first { digit_of(text[at]) < 16 })
+    and first <= colon
+    and is_hex_before(text, first)
     and (first == text.size
-      or if first < 32 { digit_of(text[first]) >= 16 } else { text[32] != ':' })
+      or if first < colon { not is_hex_before(text, first + 1) } else { text[colon] != ':' })
 }
 
 // Whether the text begins with the register's bytes in hex, highest first.
 spec fn is_hex_of(text: [u8], register: U128) -> Bool {
-  text.size >= 32 and every i in 0..16 { register.be_bytes()[i] == byte_at(text, i) }
+  text.size >= colon_of(text) and every i in 0..16 { register.be_bytes()[i] == byte_at(text, i) }
 }
 
 spec fn byte_at(text: [u8], i: Int) -> Int {
-  require 0 <= i, 2 * i + 1 < text.size
+  require 0 <= i, place_of(text, 2 * i + 1) < text.size
 
-  digit_of(text[2 * i]) * 16 + digit_of(text[2 * i + 1])
+  digit_of(text[place_of(text, 2 * i)]) * 16 + digit_of(text[place_of(text, 2 * i + 1)])
+}
+
+// The position of the hex digit that has n others before it.
+spec fn place_of(text: [u8], n: Int) -> Int {
+  if n >= 16 and is_split(text) { n + 1 } else { n }
 }
 
 // The numbers in a list of decimals with commas between them, or none if the text isn't one.

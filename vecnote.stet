@@ -4,6 +4,8 @@
 // in bits. Lane 0 comes first in that list, and is the register's lowest bits.
 //
 //     0123456789abcdeffedcba9876543210:24,24,48,32
+//
+// A note that's read may have an underscore between its 16th and 17th hex digits.
 
 pub module
 

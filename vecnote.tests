@@ -23,6 +23,9 @@ test "every byte that isn't a hex digit is rejected with its position" {
       text[at] = u8(byte)
       if "0123456789abcdefABCDEF".bytes.has(u8(byte)) {
         expect encode(decode(text)).bytes == text.lower_ascii()
+      } else if at == 16 and byte == '_' {
+        // An underscore may be here, but it has taken a digit's place, so the colon comes early.
+        expect decode(text) fails :bad_hex(32)
       } else {
         expect decode(text) fails Problem.bad_hex(at)
       }

@@ -1,0 +1,85 @@
+// A note may have an underscore between its register's two halves.
+
+import u128 { U128 }
+import vecnote { LaneMask, Plan, Problem, decode, encode, redact_crash_report, redact_report }
+import ../samples { Width, widths_that_fit }
+
+const hex = "0123456789abcdeffedcba9876543210"
+const split = "0123456789abcdef_fedcba9876543210"
+
+test "a note with the underscore has the same lanes, and is written without it" {
+  note = decode("{each(split, split.upper_ascii())}:24,24,48,32")
+  expect note.lanes() == [0x54_3210, 0xba_9876, 0x89ab_cdef_fedc, 0x0123_4567]
+  expect encode(note) == "{hex}:24,24,48,32"
+  expect decode("{split}:").lanes() == []
+  expect encode(decode("{split}:")) == "{hex}:"
+}
+
+test "any note is the same with the underscore" (register: U128, drawn: List<Width>) {
+  list = widths_that_fit(drawn).map(width => "{width}").join(",")
+  expect decode("{register.high.hex(16)}_{register.low.hex(16)}:{list}")
+    == decode("{register.hex(32)}:{list}")
+}
+
+test "a plain report may mix the two forms" {
+  expect redact_report("{split}:24,24,48,32\n{hex}:24,24,48,32\n", LaneMask([2]))
+    == "01234567000000000000ba9876543210:24,24,48,32\n".repeat(2)
+}
+
+test "a register line may have the underscore" {
+  plan = Plan([("v1", LaneMask([2]))])
+  shared = redact_crash_report("v1 = {split}:24,24,48,32 blanked 0\n", plan)
+  expect shared.text == "v1 = 01234567000000000000ba9876000000:24,24,48,32 blanked 0,2\n"
+  expect shared.withheld == []
+}
+
+test "a withheld register line's position counts the underscore" {
+  shared = redact_crash_report("v1 = 0123456789abcdef_fedcbx\n", Plan([("v1", LaneMask([2]))]))
+  expect shared.text == "v1 = [withheld]\n"
+  expect shared.withheld.map(line => (line.line_number, line.reason))
+    == [(1, :bad_note(:bad_hex(22)))]
+}
+
+test "an underscore anywhere else in the hex, or a second one, is rejected with its position" {
+  expect decode("01234567_89abcdeffedcba9876543210:64") fails :bad_hex(8)
+  expect decode("0123456789abcdef__fedcba9876543210:64") fails :bad_hex(17)
+  expect decode("0123456789abcdeff_edcba9876543210:64") fails :bad_hex(17)
+  expect decode("{hex}_:64") fails :bad_hex(32)
+
+  digits = each(hex, split)
+  for at in 0..=digits.size {
+    if at != 16 {
+      expect decode("{digits[..at]}_{digits[at..]}:64") fails Problem.bad_hex(at)
+    }
+  }
+}
+
+test "too few digits, no colon or too many digits are counted with the underscore" {
+  expect decode("0123456789abcdef_fedcba987654321:64") fails :bad_hex(32)
+  expect decode("{split}0:64") fails :bad_hex(33)
+  for size in 0..=33 { expect decode(split[..size]) fails Problem.bad_hex(size) }
+}
+
+test "every byte that isn't a hex digit is rejected with its position, on either side" {
+  for at in 0..33 {
+    if at == 16 { continue }
+    for byte in 0..256 {
+      var text = concat([split, ":64"])
+      text[at] = u8(byte)
+      if "0123456789abcdefABCDEF".bytes.has(u8(byte)) {
+        expect encode(decode(text)).bytes == text.lower_ascii().replace("_", "")
+      } else {
+        expect decode(text) fails Problem.bad_hex(at)
+      }
+    }
+  }
+}
+
+test "the widths start at position 34, and have no underscores of their own" {
+  expect decode("{split}:64;64") fails :bad_layout(36)
+  expect decode("{hex}:64;64") fails :bad_layout(35)
+  expect decode("{split}:48,48,48") fails :too_wide(2)
+  expect decode("{split}:_64") fails :bad_layout(34)
+  expect decode("{split}:6_4") fails :bad_layout(35)
+  expect decode("{split}:64,") fails :bad_layout(37)
+}
