@@ -108,23 +108,37 @@ fn read_register_line(line: Str, plan: Plan) -> RegisterLine? {
   RegisterLine { head: trimmed[..trimmed.size - rest.size], note, mask: planned.union(marked) }
 }
 
+// An underscore breaks a note's hex into two runs that are each as short as an address, so this
+// also looks for a run that follows a half and its underscore.
 fn may_hold_register(text: [u8], may_be_cut: Bool) -> Bool {
   claim result == (has_long_hex(text) or (may_be_cut and ends_in_hex(text)))
 
-  var run = 0
+  var run = 0, follows_half = false
   for at, byte in text {
     invariant 0 <= run <= min(at, 16) and is_hex_run(text, at - run, run)
     invariant run == at or digit_of(text[at - run - 1]) >= 16
+    invariant follows_half == is_high_half(text, at - run - 17)
     invariant every start in 0..at - 16 { not is_hex_run(text, start, 17) }
+    invariant every start in 0..at - 32 { not is_split_hex(text, start) }
 
-    run = if byte.to_digit(16) is none { 0 } else { run + 1 }
-    if run > max_hex_run {
-      prove is_hex_run(text, at - 16, 17)
-      return true
+    if byte.to_digit(16) is none {
+      follows_half = byte == '_' and run == half_size
+      run = 0
+    } else {
+      run += 1
+      if run > max_hex_run {
+        prove is_hex_run(text, at - 16, 17)
+        return true
+      }
+
+      if follows_half and run == half_size {
+        prove is_split_hex(text, at - 32)
+        return true
+      }
     }
   }
 
-  may_be_cut and run > 0
+  may_be_cut and (run > 0 or follows_half)
 }
 
 fn add_line(edit out: Text, line: SharedLine) {
@@ -205,8 +219,20 @@ spec fn is_hex_run(text: [u8], start: Int, size: Int) -> Bool {
   0 <= start <= text.size - size and every at in start..start + size { digit_of(text[at]) < 16 }
 }
 
-spec fn has_long_hex(text: [u8]) -> Bool {
-  any start in 0..text.size { is_hex_run(text, start, 17) }
+// Whether 16 hex digits and an underscore begin here.
+spec fn is_high_half(text: [u8], start: Int) -> Bool {
+  is_hex_run(text, start, 16) and start + 16 < text.size and text[start + 16] == '_'
 }
 
-spec fn ends_in_hex(text: [u8]) -> Bool { text.size > 0 and digit_of(text[text.size - 1]) < 16 }
+spec fn is_split_hex(text: [u8], start: Int) -> Bool {
+  is_high_half(text, start) and is_hex_run(text, start + 17, 16)
+}
+
+spec fn has_long_hex(text: [u8]) -> Bool {
+  any start in 0..text.size { is_hex_run(text, start, 17) or is_split_hex(text, start) }
+}
+
+// Whether the text ends in a hex digit, or just after a note's underscore.
+spec fn ends_in_hex(text: [u8]) -> Bool {
+  (text.size > 0 and digit_of(text[text.size - 1]) < 16) or is_high_half(text, text.size - 17)
+}

@@ -5,6 +5,7 @@ import vecnote { LaneMask, Plan, RedactedCrashReport, WithheldLine, WithheldReas
 import ../samples { Width, is_set, widths_that_fit }
 
 const hex = "0123456789abcdeffedcba9876543210"
+const split = "0123456789abcdef_fedcba9876543210"
 const planned: List<(Text, List<Int>)> = [("v1", [2]), ("v12", [1, 0]), ("acc", [])]
 
 fn redact(report: Str) -> RedactedCrashReport {
@@ -49,8 +50,12 @@ fn line_by_model(line: Str, has_ending: Bool) -> (Text, WithheldReason?) {
   }
 
   digits = "0123456789abcdefABCDEF"
-  shape = line.bytes.map(byte => if digits.has(byte) { "h" } else { "-" }).join("")
-  if shape.contains("h".repeat(17)) or (not has_ending and shape.ends_with("h")) {
+  shape = line.bytes
+    .map(byte => if digits.has(byte) { "h" } else if byte == '_' { "_" } else { "-" })
+    .join("")
+  half = "h".repeat(16)
+  has_hex = shape.contains("{half}h") or shape.contains("{half}_{half}")
+  if has_hex or (not has_ending and (shape.ends_with("h") or shape.ends_with("{half}_"))) {
     return ("[withheld]", :may_hold_register)
   }
 
@@ -75,6 +80,16 @@ const indents: List<Text> = ["", "", " ", "\t ", "\u{feff}", "saved "]
 const names: List<Text> = ["v1", "v12", "acc", "v2", "V1", ""]
 const signs: List<Text> = ["=", " = ", "\t=  ", " ", "==", ""]
 const values: List<Text> = [hex, hex, hex.upper_ascii(), hex[..16], hex[..17], ""]
+
+const split_values: List<Text> = [
+  split,
+  split.upper_ascii(),
+  split[1..],
+  split[..32],
+  split[..17],
+  split.replace("_", "__"),
+]
+
 const layouts: List<Text> = [":24,24,48,32", ":8,08,8", ":64,64", ":48,48,48", ":", ""]
 const tails: List<Text> = ["", " \t", " blanked 0", " blanked 1,3 ", " blanked 1,0", " é"]
 const endings: List<Text> = ["\n", "\n", "\r\n", "\n \n", "\r", ""]
@@ -83,10 +98,12 @@ type Choice = Int where 0 <= it < 6
 
 test "a report of drawn lines, cut anywhere, gets the answer that a slow model gives" (
   lines: [[Choice; 7]; 3],
+  are_split: [Bool; 3],
 ) {
-  pieces = [indents, names, signs, values, layouts, tails, endings]
   var report = ""
-  for line in lines {
+  for index, line in lines {
+    hexes = if are_split[index] { split_values } else { values }
+    pieces = [indents, names, signs, hexes, layouts, tails, endings]
     for at, choice in line { report.add(pieces[at][choice]) }
   }
 
@@ -116,13 +133,15 @@ fn picks_of(drawn: [Width], choices: U128) -> Picks {
   picks
 }
 
+fn hex_of(register: U128, gap: Str) -> Text { "{register.high.hex(16)}{gap}{register.low.hex(16)}" }
+
 // The secret is the picked lanes of `key`, and all of the two notes that are in text lines.
-fn report_with(secret: U128, register: U128, picks: Picks, ending: Str) -> Text {
+fn report_with(secret: U128, register: U128, picks: Picks, gap: Str, ending: Str) -> Text {
   key = register.bit_and(picks.secret_bits.bit_not()).bit_or(secret.bit_and(picks.secret_bits))
   lines = [
-    "saved {secret.hex(32).upper_ascii()}:64,64 here",
-    " key = {key.hex(32)}:{picks.widths} ",
-    "v2={secret.hex(32)}:8",
+    "saved {hex_of(secret, gap).upper_ascii()}:64,64 here",
+    " key = {hex_of(key, gap)}:{picks.widths} ",
+    "v2={hex_of(secret, gap)}:8",
   ]
 
   "\u{feff}{lines.join(ending)}{ending}"
@@ -138,11 +157,13 @@ test "wherever a crash report is cut, what's shared doesn't depend on its secret
   picks = picks_of(drawn, choices)
   plan = Plan([("key", LaneMask(picks.lanes))])
   ending = if is_crlf { "\r\n" } else { "\n" }
-  first = report_with(secret, register, picks, ending)
-  second = report_with(secret.bit_not(), register, picks, ending)
-  for size in 0..=first.size {
-    expect vecnote.redact_crash_report(first.first_bytes(size), plan)
-      == vecnote.redact_crash_report(second.first_bytes(size), plan)
+  for gap in ["", "_"] {
+    first = report_with(secret, register, picks, gap, ending)
+    second = report_with(secret.bit_not(), register, picks, gap, ending)
+    for size in 0..=first.size {
+      expect vecnote.redact_crash_report(first.first_bytes(size), plan)
+        == vecnote.redact_crash_report(second.first_bytes(size), plan)
+    }
   }
 }
 

@@ -83,3 +83,32 @@ test "the widths start at position 34, and have no underscores of their own" {
   expect decode("{split}:6_4") fails :bad_layout(35)
   expect decode("{split}:64,") fails :bad_layout(37)
 }
+
+test "text that has a note with the underscore is withheld, wherever the note is cut" {
+  start = each("", "v2 = ", "saved v1 = ", "reg_", "{hex[..16]}_")
+  report = "{start}{each(split, split.upper_ascii())}:64,64 here\r\n"
+  for size in start.size + 1..=report.size {
+    shared = redact_crash_report(report[..size], Plan([("v1", LaneMask([2]))]))
+    expect shared.text == "[withheld]\n"
+    expect shared.withheld.map(line => (line.line_number, line.reason)) == [(1, :may_hold_register)]
+  }
+}
+
+test "other text with underscores is copied" {
+  report = """
+    at 0xffff_ffff_8000_abcd
+    at 0xffffffff_8000abcd
+    in ffffffff8000abcd_entry
+    in ffffffff8000abcd_
+    {split[1..]}
+    {split[..32]}
+    {split.replace("_", "__")}
+    {split.replace("_", "_ ")}
+    {split.replace("_", " _")}
+    {split.replace("_", " ")}
+    in {each("trap_", "fffffff8000abcd_", "ffffffff8000abcd__", "ffffffff8000abcd.")}
+    """
+  shared = redact_crash_report(report, Plan([]))
+  expect shared.text == "{report}\n"
+  expect shared.withheld == []
+}
