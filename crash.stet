@@ -108,37 +108,40 @@ fn read_register_line(line: Str, plan: Plan) -> RegisterLine? {
   RegisterLine { head: trimmed[..trimmed.size - rest.size], note, mask: planned.union(marked) }
 }
 
-// An underscore breaks a note's hex into two runs that are each as short as an address, so this
-// also looks for a run that follows a half and its underscore.
 fn may_hold_register(text: [u8], may_be_cut: Bool) -> Bool {
   claim result == (has_long_hex(text) or (may_be_cut and ends_in_hex(text)))
 
-  var run = 0, follows_half = false
+  var run = 0
   for at, byte in text {
     invariant 0 <= run <= min(at, 16) and is_hex_run(text, at - run, run)
     invariant run == at or digit_of(text[at - run - 1]) >= 16
-    invariant follows_half == is_high_half(text, at - run - 17)
     invariant every start in 0..at - 16 { not is_hex_run(text, start, 17) }
-    invariant every start in 0..at - 32 { not is_split_hex(text, start) }
+    invariant every start in 0..at - 15 { not is_split_hex(text, start) }
+    invariant not (may_be_cut and at >= text.size - 1 and is_high_half(text, text.size - 17))
 
-    if byte.to_digit(16) is none {
-      follows_half = byte == '_' and run == half_size
-      run = 0
-    } else {
-      run += 1
-      if run > max_hex_run {
-        prove is_hex_run(text, at - 16, 17)
-        return true
-      }
+    run = if byte.to_digit(16) is none { 0 } else { run + 1 }
+    if run < half_size { continue }
+    if run > max_hex_run {
+      prove is_hex_run(text, at - 16, 17)
+      return true
+    }
 
-      if follows_half and run == half_size {
-        prove is_split_hex(text, at - 32)
-        return true
-      }
+    // An underscore splits a note's hex into two runs, and each is as short as an address.
+    if may_be_low_half(text[at + 1..], may_be_cut) {
+      prove is_high_half(text, at - 15)
+      return true
     }
   }
 
-  may_be_cut and (run > 0 or follows_half)
+  may_be_cut and run > 0
+}
+
+// Whether the text begins with an underscore and half of a register, or was perhaps cut between
+// them.
+fn may_be_low_half(text: [u8], may_be_cut: Bool) -> Bool {
+  rest = text.strip_prefix("_") else return false
+  if rest.is_empty() { return may_be_cut }
+  rest.size >= half_size and rest[..half_size].all(byte => byte.to_digit(16) is not none)
 }
 
 fn add_line(edit out: Text, line: SharedLine) {

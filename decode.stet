@@ -27,15 +27,16 @@ pub fn decode(text: [u8]) -> Note fails Problem {
 
   claim if has_hex(text) and fails problem { is_first_list_problem(text, start, problem) }
 
-  gap = if text.get(half_size) == '_' { 1 } else { 0 }
-  register = read_register(text, gap)
-  colon = hex_size + gap
+  has_underscore = text.get(half_size) == '_'
+  register = if has_underscore { read_register(text, 1) } else { read_register(text, 0) }
+  colon = if has_underscore { hex_size + 1 } else { hex_size }
   if text.get(colon) != ':' { fail :bad_hex(colon) }
   Note { register, layout: read_layout(text, colon + 1) }
 }
 
-// The gap is how many characters come between the two halves.
-fn read_register(text: [u8], gap: Int) -> U128 fails Problem {
+// The gap is how many characters come between the two halves. It's a constant in each call, so
+// that the digits are read from fixed places.
+inline fn read_register(text: [u8], gap: Int) -> U128 fails Problem {
   proved require gap == colon_of(text) - 32
 
   claim succeeds == is_hex_before(text, colon_of(text))
