@@ -17,10 +17,15 @@ pub proof fn cut_crash_report_shares_no_secret(whole: Str, cut: Str, plan: Plan,
   cut_line_shares_no_picked_bit(whole.lines()[index], line, plan, may_be_cut)
 }
 
-// Whether what's copied is the start of the whole line, and stops before any 32 hex digits in it.
+// Whether what's copied is the start of the whole line, and stops before any note's hex in it.
 spec fn copies_no_note(whole: Str, shared: SharedLine) -> Bool {
   is_start_of(whole, shared.copied)
-    and every at in 0..shared.copied.size { not is_hex_run(whole, at, 32) }
+    and every at in 0..shared.copied.size { not is_note_hex(whole, at) }
+}
+
+// Whether 32 hex digits begin here, with or without an underscore in the middle.
+spec fn is_note_hex(text: [u8], start: Int) -> Bool {
+  is_hex_run(text, start, 32) or is_split_hex(text, start)
 }
 
 // Whether a note is only shared from a register line, and without the lanes that the plan picks in
@@ -85,6 +90,11 @@ proof fn cut_line_copies_no_note(whole: Str, cut: Str, plan: Plan, may_be_cut: B
     if is_hex_run(whole, at, 32) { is_hex_run(cut, at, 17) or (may_be_cut and ends_in_hex(cut)) }
   }
 
+  // With the underscore, either all of the hex is left, or the cut is in it.
+  prove every at in 0..cut.size {
+    if is_split_hex(whole, at) { is_split_hex(cut, at) or (may_be_cut and ends_in_hex(cut)) }
+  }
+
   head_has_no_note(whole, cut, plan)
 }
 
@@ -94,11 +104,12 @@ proof fn head_has_no_note(whole: Str, cut: Str, plan: Plan) {
 
   claim if read_register_line(cut, plan) is some(register) {
     is_start_of(whole, register.head)
-      and every at in 0..register.head.size { not is_hex_run(whole, at, 32) }
+      and every at in 0..register.head.size { not is_note_hex(whole, at) }
   }
 
   if planned_mask(cut, plan) is not none {
     prove name_end_of(cut) < whole.size and digit_of(whole[name_end_of(cut)]) >= 16
+    prove whole[name_end_of(cut)] != '_'
   }
 }
 
@@ -141,7 +152,8 @@ proof fn note_has_no_spaces(note: Str) {
 
   claim note.size > 0 and every byte in note.bytes { byte > ' ' }
 
-  if note.size > 33 { widths_have_no_spaces(none, note[33..]) }
+  start = colon_of(note) + 1
+  if note.size > start { widths_have_no_spaces(none, note[start..]) }
 }
 
 proof fn widths_have_no_spaces(so_far: Int?, text: [u8]) {

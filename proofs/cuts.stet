@@ -18,7 +18,8 @@ pub proof fn cut_note_shares_no_picked_bit(whole: Str, cut: Str, mask: LaneMask)
 
   if decode(whole) returns original and decode(cut) returns left {
     prove left.register == original.register
-    if cut.size > 33 { widths_are_cut(none, whole[33..], cut[33..]) }
+    start = colon_of(cut) + 1
+    if cut.size > start { widths_are_cut(none, whole[start..], cut[start..]) }
     cut_lanes_stay_in_place(original.layout, left.layout, mask)
   }
 }
