@@ -11,6 +11,7 @@ pub module
 
 part crash, decode, encode, report
 part proofs/crash_cuts, proofs/crash_secrecy, proofs/cuts, proofs/round_trip, proofs/secrecy
+part proofs/underscore
 
 must be proved
 must not panic
