@@ -11,6 +11,14 @@ The highest digit comes first, and lane 0 is the lowest bits, so this note's lan
 128. A plain report is a text with one note on each line. A crash report has text and named
 registers.
 
+A note may have one underscore, between its 16th and 17th hex digits:
+
+    0123456789abcdef_fedcba9876543210:24,24,48,32
+
+That's the same note, alone or in either kind of report, and it's always written back without the
+underscore. One anywhere else in the hex, or a second one, is malformed hex. A problem's position
+counts the underscore, so here the colon is at 33.
+
 ## Using it
 Add the package to your project with `stet add PATH/TO/vecnote debug/vecnote`, and then:
 
@@ -97,15 +105,17 @@ That prints:
 - A register line is a name from the plan, `=` and a note, with any spaces or tabs around them. Its
   note is redacted, and followed by a mark that lists any picked lanes, such as ` blanked 0,2`. If
   the line already has a mark, those lanes count as picked too.
-- Any other line is text, and is copied, unless it has more than 16 hex digits in a row, or it's the
-  last line, has no line ending and ends in a hex digit. That catches some harmless text too, such
-  as a long build ID.
+- Any other line is text, and is copied, unless it has more than 16 hex digits in a row, or 16 on
+  each side of an underscore. A last line with no line ending is also withheld if it ends in a hex
+  digit, or in 16 of them and an underscore. That catches some harmless text too, such as a long
+  build ID.
 - No crash report is rejected. Each withheld line has a `line_number`, counted from 1, and a
   `reason`. That's `:may_hold_register` for text, or `:bad_note(problem)` for a note that's
   malformed or lacks a picked lane, with positions counted from the note's start.
 
 **Text isn't understood, so a secret that's written any other way is shared,** such as one in
-decimal or in short groups of hex.
+decimal or in short groups of hex. So is a note in a text line that has the underscore and has lost
+a digit from either half, unless the report was cut there.
 
 **Put a secret lane in the plan, and don't rely on a mark to hide it.** A cut can remove a mark
 without a trace, and a lane that only the mark picked is then shared as it stands. A mark that this
@@ -121,8 +131,10 @@ These hold for every register, layout, note, plan and report.
 - Wherever a good note is cut short, redacting what's left, alone or as a line of a plain report, is
   either rejected, or shares no bit of the lanes that the mask picks in the whole note.
 - Decoding an encoded note gives back the same register and layout.
+- A note is accepted with the underscore exactly when it is without, and gives the same register and
+  layout.
 - A layout or a note is accepted exactly when it's well formed. Otherwise it's rejected with the
-  first position or lane that's wrong, in the hex or in the list of widths.
+  first position or lane that's wrong, in the hex or in the list of widths, counting any underscore.
 - A missing lane, a value that's too large and a wrong number of values each get their own problem,
   with the right lane or count. A call that's rejected changes nothing.
 - A redacted plain report has only its notes, each redacted as above, and blank lines, each on the
@@ -137,7 +149,8 @@ These hold for every register, layout, note, plan and report.
   list has just the withheld ones, in order.
 - Two crash reports whose good notes differ only in picked lanes give the same text and list.
 - Wherever a crash report's text is cut, even between a CR and its LF, it shares no bit of a lane
-  that the plan picks in a good note, and copies no digit from a run of 32 hex digits.
+  that the plan picks in a good note, and copies no digit from a run of 32 hex digits, with or
+  without an underscore in the middle.
 - No input makes a call panic, short of running out of memory, or one of the mistakes in the next
   section.
 
