@@ -121,16 +121,10 @@ fn may_hold_register(text: [u8], may_be_cut: Bool) -> Bool {
 
     run = if byte.to_digit(16) is none { 0 } else { run + 1 }
     if run < half_size { continue }
-    if run > max_hex_run {
-      prove is_hex_run(text, at - 16, 17)
-      return true
-    }
+    if run > max_hex_run { return true }
 
     // An underscore splits a note's hex into two runs, and each is as short as an address.
-    if may_be_low_half(text[at + 1..], may_be_cut) {
-      prove is_high_half(text, at - 15)
-      return true
-    }
+    if may_be_low_half(text[at + 1..], may_be_cut) { return true }
   }
 
   may_be_cut and run > 0

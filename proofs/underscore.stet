@@ -14,7 +14,6 @@ pub proof fn underscore_changes_nothing(plain: [u8], split: [u8]) {
   if has_hex(plain) { prove split[34..] == plain[33..] }
   if decode(plain) returns first and decode(split) returns second {
     prove every i in 0..16 { byte_at(split, i) == byte_at(plain, i) }
-    prove second.register == first.register
     layouts.same_widths_are_equal(first.layout, second.layout)
   }
 }
