@@ -114,15 +114,19 @@ That prints:
   malformed or lacks a picked lane, with positions counted from the note's start.
 
 **Text isn't understood, so a secret that's written any other way is shared,** such as one in
-decimal or in short groups of hex. So is a note in a text line that has the underscore and has lost
-a digit from either half, unless the report was cut there.
+decimal or in short groups of hex. So is a damaged note in a text line, if what's left of its hex is
+too short to be withheld. That can be 16 digits, or more if it has the underscore. It can happen if
+a note loses digits, if a line ending or other text is added after a cut, or if **a register line is
+wrapped,** since its second line is text even when the plan has that register.
 
 **Put a secret lane in the plan, and don't rely on a mark to hide it.** A cut can remove a mark
 without a trace, and a lane that only the mark picked is then shared as it stands. A mark that this
 package wrote is safe to lose, since its lanes are zero already.
 
 ## What's proved
-These hold for every register, layout, note, plan and report.
+These hold for every register, layout, note, plan and report. A *good* note is one that `decode`
+accepts. A *cut* removes the end of a text and adds nothing, not even a line ending. The rules about
+cuts don't cover other damage, such as a lost digit or a wrapped line.
 - A lane's value is exactly its bits of the register. Writing back the value that was read leaves
   the register unchanged, and writing any value changes no bit outside that lane.
 - A note that's made from lanes has those lanes, and zeros above the last one.
@@ -138,19 +142,22 @@ These hold for every register, layout, note, plan and report.
 - A missing lane, a value that's too large and a wrong number of values each get their own problem,
   with the right lane or count. A call that's rejected changes nothing.
 - A redacted plain report has only its notes, each redacted as above, and blank lines, each on the
-  line that it came from. Two that differ only in the picked lanes are shared as the same text.
+  line that it came from. Two reports that differ only in the picked lanes give the same text.
 - A plain report is rejected exactly when a line that isn't blank can't be decoded or redacted. The
   failure has the number of the first such line, and that line's own problem.
 - A plan is accepted exactly when its names are good and none is repeated, and then gives just those
   names their masks. Otherwise it's rejected with the place of the first entry that's wrong.
 - In a crash report, a register line's note is redacted as above and marked with the picked lanes,
-  or is withheld for the problem that it has alone. A text line is withheld exactly when it may hold
-  a register, and is otherwise unchanged, unless it's blank. Each line keeps its number, and the
-  list has just the withheld ones, in order.
-- Two crash reports whose good notes differ only in picked lanes give the same text and list.
-- Wherever a crash report's text is cut, even between a CR and its LF, it shares no bit of a lane
-  that the plan picks in a good note, and copies no digit from a run of 32 hex digits, with or
-  without an underscore in the middle.
+  or is withheld with the problem that decoding or redacting it gives.
+- A text line is withheld exactly when it has the hex that's described under "Crash reports".
+  Otherwise it's copied, or left empty if it's blank.
+- Each line of a crash report keeps its number, and `withheld` lists just the withheld lines, in
+  order.
+- Two crash reports give the same text and list if they differ only in the picked lanes of good
+  notes on register lines.
+- Wherever a crash report is cut, even between a CR and its LF, a register line with a good note
+  shares no bit of a lane that the plan picks. Nor is any digit copied from a text line's run of 32
+  hex digits, with or without an underscore in the middle.
 - No input makes a call panic, short of running out of memory, or one of the mistakes in the next
   section.
 
