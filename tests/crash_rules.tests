@@ -167,6 +167,31 @@ test "wherever a crash report is cut, what's shared doesn't depend on its secret
   }
 }
 
+// ASCII text in UTF-16 or UTF-32, which has zero bytes before or after each character.
+fn widened(text: Str, unit: Str) -> Text {
+  text.trim_prefix("\u{feff}").char_list().map(char => unit.replace("c", "{char}")).join("")
+}
+
+test "what's shared of a report in UTF-16 or UTF-32 doesn't depend on its secrets" (
+  drawn: List<Width>,
+  choices: U128,
+  register: U128,
+  secret: U128,
+  is_crlf: Bool,
+) {
+  picks = picks_of(drawn, choices)
+  plan = Plan([("key", LaneMask(picks.lanes))])
+  ending = if is_crlf { "\r\n" } else { "\n" }
+  for unit in ["c\u{0}", "\u{0}c", "c\u{0}\u{0}\u{0}", "\u{0}\u{0}\u{0}c"] {
+    first = widened(report_with(secret, register, picks, "", ending), unit)
+    second = widened(report_with(secret.bit_not(), register, picks, "", ending), unit)
+    for size in 0..=first.size {
+      expect vecnote.redact_crash_report(first[..size], plan)
+        == vecnote.redact_crash_report(second[..size], plan)
+    }
+  }
+}
+
 test "a register keeps just the lanes that neither the plan nor its mark picks" (
   drawn: List<Width>,
   by_plan: U128,
