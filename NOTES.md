@@ -65,8 +65,8 @@
   lane above 127 is part of the note, and makes it malformed.
 - A note that's malformed, or lacks a picked lane, becomes `[withheld]`, along with any mark. If it
   lacks several, the lowest is named, whether the plan or the mark picked it.
-- Any other line is text. It becomes `[withheld]` if it has more than 16 hex digits in a row, or 16
-  on each side of an underscore. So does a last line with no line ending, if it ends in a hex digit,
-  or in 16 of them and an underscore.
+- Any other line is text. It becomes `[withheld]` if it has a zero byte, more than 16 hex digits in
+  a row, or 16 on each side of an underscore. So does a last line with no line ending, if it ends in
+  a hex digit, or in 16 of them and an underscore.
 - A CR with no LF after it isn't a line ending, so a register line that's cut between the two is
   withheld as malformed.

@@ -105,10 +105,10 @@ That prints:
 - A register line is a name from the plan, `=` and a note, with any spaces or tabs around them. Its
   note is redacted, and followed by a mark that lists any picked lanes, such as ` blanked 0,2`. If
   the line already has a mark, those lanes count as picked too.
-- Any other line is text, and is copied, unless it has more than 16 hex digits in a row, or 16 on
-  each side of an underscore. A last line with no line ending is also withheld if it ends in a hex
-  digit, or in 16 of them and an underscore. That catches some harmless text too, such as a long
-  build ID.
+- Any other line is text, and is copied, unless it has a zero byte, as in UTF-16, more than 16 hex
+  digits in a row, or 16 on each side of an underscore. A last line with no line ending is also
+  withheld if it ends in a hex digit, or in 16 of them and an underscore. That catches some harmless
+  text too, such as a long build ID.
 - No crash report is rejected. Each withheld line has a `line_number`, counted from 1, and a
   `reason`. That's `:may_hold_register` for text, or `:bad_note(problem)` for a note that's
   malformed or lacks a picked lane, with positions counted from the note's start.
@@ -149,8 +149,8 @@ cuts don't cover other damage, such as a lost digit or a wrapped line.
   names their masks. Otherwise it's rejected with the place of the first entry that's wrong.
 - In a crash report, a register line's note is redacted as above and marked with the picked lanes,
   or is withheld with the problem that decoding or redacting it gives.
-- A text line is withheld exactly when it has the hex that's described under "Crash reports".
-  Otherwise it's copied, or left empty if it's blank.
+- A text line is withheld exactly in the cases that are listed under "Crash reports". Otherwise it's
+  copied, or left empty if it's blank.
 - Each line of a crash report keeps its number, and `withheld` lists just the withheld lines, in
   order.
 - Two crash reports give the same text and list if they differ only in the picked lanes of good
@@ -179,6 +179,7 @@ That a mark is spelled exactly is checked on every call, by writing it back and 
 - That every mark which is spelled as it would be written is recognized.
 - That what's shared of a crash report doesn't depend on the hex of a note that's cut short, or of
   one in a text line. The proof only says that none of it is copied.
+- That what's shared of a crash report in UTF-16 or UTF-32 doesn't depend on its secrets.
 - The wording of the messages, and that each gives its problem's number.
 - That no other public name has a condition for its caller to meet (test/contracts.sh).
 - The demo.

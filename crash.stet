@@ -15,7 +15,7 @@ pub data RedactedCrashReport { text: Text, withheld: List<WithheldLine> }
 pub data WithheldLine { line_number: Int, reason: WithheldReason }
 
 pub type WithheldReason =
-  | may_hold_register  // The line is text, and has a long run of hex, or may be a note cut short.
+  | may_hold_register  // The line is text, and may have all or part of a note's hex.
   | bad_note(Problem)  // The line is a register's. Positions are counted from its note's start.
 
 WithheldLine is Shown {
@@ -66,7 +66,7 @@ pub fn redact_crash_report(report: Str, plan: Plan) -> RedactedCrashReport {
 fn share_line(line: Str, plan: Plan, may_be_cut: Bool) -> SharedLine {
   claim if read_register_line(line, plan) is some(register) {
     result.copied == register.head and is_replaced(register, result.rest)
-  } else if has_long_hex(line) or (may_be_cut and ends_in_hex(line)) {
+  } else if is_unsafe_text(line, may_be_cut) {
     result.copied == "" and result.rest is :withheld(:may_hold_register)
   } else {
     result.rest is :nothing and result.copied == if line.is_blank() { "" } else { line }
@@ -109,7 +109,10 @@ fn read_register_line(line: Str, plan: Plan) -> RegisterLine? {
 }
 
 fn may_hold_register(text: [u8], may_be_cut: Bool) -> Bool {
-  claim result == (has_long_hex(text) or (may_be_cut and ends_in_hex(text)))
+  claim result == is_unsafe_text(text, may_be_cut)
+
+  // In UTF-16, zero bytes come between a register's digits.
+  if text.has(0) { return true }
 
   var run = 0
   for at, byte in text {
@@ -210,6 +213,10 @@ spec fn is_replaced(register: RegisterLine, rest: Replacement) -> Bool {
       redact_line(register.note, register.mask) fails alone and problem == alone
     else => false
   }
+}
+
+spec fn is_unsafe_text(text: [u8], may_be_cut: Bool) -> Bool {
+  text.has(0) or has_long_hex(text) or (may_be_cut and ends_in_hex(text))
 }
 
 spec fn is_hex_run(text: [u8], start: Int, size: Int) -> Bool {

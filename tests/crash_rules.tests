@@ -49,6 +49,7 @@ fn line_by_model(line: Str, has_ending: Bool) -> (Text, WithheldReason?) {
     return (head + note, none)
   }
 
+  if line.contains("\u{0}") { return ("[withheld]", :may_hold_register) }
   digits = "0123456789abcdefABCDEF"
   shape = line.bytes
     .map(byte => if digits.has(byte) { "h" } else if byte == '_' { "_" } else { "-" })
@@ -110,6 +111,18 @@ test "a report of drawn lines, cut anywhere, gets the answer that a slow model g
   for size in 0..=report.size {
     cut = report.first_bytes(size)
     expect redact(cut) == report_by_model(cut)
+  }
+}
+
+test "every text of a few pieces gets the answer that the slow model gives" {
+  pieces = ["", "F", "7", "abcd", "0123456789ab", "_", ":", "x", "\u{0}"]
+  pairs = pieces.flat_map(first => pieces.map(second => first + second))
+  for start in pairs {
+    for end in pairs {
+      for report in ["{start}{end}", "{start}{end}\n", "{start}{end}:8\n"] {
+        expect redact(report) == report_by_model(report)
+      }
+    }
   }
 }
 
