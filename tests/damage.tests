@@ -18,3 +18,20 @@ test "text that has a zero byte is withheld" {
   expect_shared(wide, "[withheld]\n[withheld]\n", [as_text(1), as_text(2)])
   expect_shared("x\u{0}\u{0}\ndone\n", "[withheld]\ndone\n", [as_text(1)])
 }
+
+test "a run of hex goes on through underscores, and only its digits count" {
+  line = each(
+    "v2 = 123456789abcdef_fedcba9876543210:64,64",
+    "v2 = 0123456789abcdef_fedcba98",
+    "v2 = 01234567_89abcdef_fedcba98_76543210",
+    "v2 = 0123456789abcdef__fedcba9876543210",
+    "ffffffff8000abcd_entry",
+  )
+  expect_shared("{line}\n", "[withheld]\n", [as_text(1)])
+}
+
+test "a last line with no ending is withheld if it ends in a run, even after an underscore" {
+  expect_shared("pc = abcd_", "[withheld]\n", [as_text(1)])
+  expect_shared("pc = abcd_\n", "pc = abcd_\n")
+  expect_shared("pc = __", "pc = __\n")
+}
