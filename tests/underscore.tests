@@ -94,6 +94,21 @@ test "text that has a note with the underscore is withheld, wherever the note is
   }
 }
 
+type Underscores = Int where 0 <= it <= 3
+
+test "underscores after any of its hex digits never change whether text is withheld" (
+  gaps: [Underscores; 32],
+) {
+  var grouped = ""
+  for at, digit in hex.char_list() {
+    grouped.add("{digit}{"_".repeat(gaps[at])}")
+    for ending in ["", "\n", ":64,64\n", " here\n"] {
+      expect redact_crash_report("v2 = {grouped}{ending}", Plan([])).withheld
+        == redact_crash_report("v2 = {hex[..=at]}{ending}", Plan([])).withheld
+    }
+  }
+}
+
 test "other text with underscores is copied" {
   report = """
     at 0xffff_ffff_8000_abcd
