@@ -1,12 +1,7 @@
 # Notes
 
 ## Open questions
-- How much of a crash report's text should the underscore form withhold? The ticket doesn't mention
-  text lines, but such a note has only 16 hex digits in a row, so it would be copied, against rule 9.
-  Text is now withheld if it has both halves, or may have been cut just after the underscore. All
-  other text is copied as before. That includes `ffffffff8000abcd_entry`, but also a damaged note
-  that has lost a digit from a half. Letting an underscore continue any run of hex would catch that,
-  and would withhold more harmless text.
+None.
 
 ## Rules that must always hold
 1. A lane that I read is exactly its bits of the register, even if it crosses the middle.
@@ -65,8 +60,9 @@
   lane above 127 is part of the note, and makes it malformed.
 - A note that's malformed, or lacks a picked lane, becomes `[withheld]`, along with any mark. If it
   lacks several, the lowest is named, whether the plan or the mark picked it.
-- Any other line is text. It becomes `[withheld]` if it has a zero byte, more than 16 hex digits in
-  a row, or 16 on each side of an underscore. So does a last line with no line ending, if it ends in
-  a hex digit, or in 16 of them and an underscore.
+- Any other line is text. It becomes `[withheld]` if it has a zero byte, or a run of more than 16
+  hex digits. So does a last line with no line ending, if it ends in a run.
+- A run of hex starts at a hex digit, and goes on through any hex digits and underscores. Only the
+  digits count, so `ffffffff8000abcd_entry` has a run of 17.
 - A CR with no LF after it isn't a line ending, so a register line that's cut between the two is
   withheld as malformed.

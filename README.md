@@ -105,10 +105,13 @@ That prints:
 - A register line is a name from the plan, `=` and a note, with any spaces or tabs around them. Its
   note is redacted, and followed by a mark that lists any picked lanes, such as ` blanked 0,2`. If
   the line already has a mark, those lanes count as picked too.
-- Any other line is text, and is copied, unless it has a zero byte, as in UTF-16, more than 16 hex
-  digits in a row, or 16 on each side of an underscore. A last line with no line ending is also
-  withheld if it ends in a hex digit, or in 16 of them and an underscore. That catches some harmless
-  text too, such as a long build ID.
+- Any other line is text. A *run* of hex in it starts at a hex digit, and goes on through any hex
+  digits and underscores, with only the digits counted. Text is copied, unless it:
+  - has a zero byte, as it does in UTF-16,
+  - has a run of more than 16 digits, or
+  - is the last line, has no line ending, and ends in a run.
+
+  That catches some harmless text too, such as a long build ID or `ffffffff8000abcd_entry`.
 - No crash report is rejected. Each withheld line has a `line_number`, counted from 1, and a
   `reason`. That's `:may_hold_register` for text, or `:bad_note(problem)` for a note that's
   malformed or lacks a picked lane, with positions counted from the note's start.

@@ -114,31 +114,17 @@ fn may_hold_register(text: [u8], may_be_cut: Bool) -> Bool {
   // In UTF-16, zero bytes come between a register's digits.
   if text.has(0) { return true }
 
-  var run = 0
+  var digits = 0
   for at, byte in text {
-    invariant 0 <= run <= min(at, 16) and is_hex_run(text, at - run, run)
-    invariant run == at or digit_of(text[at - run - 1]) >= 16
-    invariant every start in 0..at - 16 { not is_hex_run(text, start, 17) }
-    invariant every start in 0..at - 15 { not is_split_hex(text, start) }
-    invariant not (may_be_cut and at >= text.size - 1 and is_high_half(text, text.size - 17))
+    invariant 0 <= digits <= 16 and digits == run_before(text, at)
+    invariant every end in 0..=at { run_before(text, end) <= 16 }
 
-    run = if byte.to_digit(16) is none { 0 } else { run + 1 }
-    if run < half_size { continue }
-    if run > max_hex_run { return true }
-
-    // An underscore splits a note's hex into two runs, and each is as short as an address.
-    if may_be_low_half(text[at + 1..], may_be_cut) { return true }
+    carried = if byte == '_' { digits } else { 0 }
+    digits = if byte.to_digit(16) is none { carried } else { digits + 1 }
+    if digits > max_hex_run { return true }
   }
 
-  may_be_cut and run > 0
-}
-
-// Whether the text begins with an underscore and half of a register, or was perhaps cut between
-// them.
-fn may_be_low_half(text: [u8], may_be_cut: Bool) -> Bool {
-  rest = text.strip_prefix("_") else return false
-  if rest.is_empty() { return may_be_cut }
-  rest.size >= half_size and rest[..half_size].all(byte => byte.to_digit(16) is not none)
+  may_be_cut and digits > 0
 }
 
 fn add_line(edit out: Text, line: SharedLine) {
@@ -216,27 +202,20 @@ spec fn is_replaced(register: RegisterLine, rest: Replacement) -> Bool {
 }
 
 spec fn is_unsafe_text(text: [u8], may_be_cut: Bool) -> Bool {
-  text.has(0) or has_long_hex(text) or (may_be_cut and ends_in_hex(text))
+  text.has(0)
+    or (any end in 0..=text.size { run_before(text, end) > 16 })
+    or (may_be_cut and run_before(text, text.size) > 0)
 }
 
-spec fn is_hex_run(text: [u8], start: Int, size: Int) -> Bool {
-  0 <= start <= text.size - size and every at in start..start + size { digit_of(text[at]) < 16 }
-}
+// How many digits are in the run of hex that goes up to `end`, or 0 if none does. A run goes on
+// through underscores.
+spec fn run_before(text: [u8], end: Int) -> Int {
+  require 0 <= end <= text.size
+  decreases end
 
-// Whether 16 hex digits and an underscore begin here.
-spec fn is_high_half(text: [u8], start: Int) -> Bool {
-  is_hex_run(text, start, 16) and start + 16 < text.size and text[start + 16] == '_'
-}
+  claim 0 <= result <= end
 
-spec fn is_split_hex(text: [u8], start: Int) -> Bool {
-  is_high_half(text, start) and is_hex_run(text, start + 17, 16)
-}
-
-spec fn has_long_hex(text: [u8]) -> Bool {
-  any start in 0..text.size { is_hex_run(text, start, 17) or is_split_hex(text, start) }
-}
-
-// Whether the text ends in a hex digit, or just after a note's underscore.
-spec fn ends_in_hex(text: [u8]) -> Bool {
-  (text.size > 0 and digit_of(text[text.size - 1]) < 16) or is_high_half(text, text.size - 17)
+  if end == 0 { return 0 }
+  if digit_of(text[end - 1]) < 16 { return run_before(text, end - 1) + 1 }
+  if text[end - 1] == '_' { run_before(text, end - 1) } else { 0 }
 }

@@ -28,6 +28,14 @@ spec fn is_note_hex(text: [u8], start: Int) -> Bool {
   is_hex_run(text, start, 32) or is_split_hex(text, start)
 }
 
+spec fn is_hex_run(text: [u8], start: Int, size: Int) -> Bool {
+  0 <= start <= text.size - size and every at in start..start + size { digit_of(text[at]) < 16 }
+}
+
+spec fn is_split_hex(text: [u8], start: Int) -> Bool {
+  is_hex_run(text, start, 16) and is_hex_run(text, start + 17, 16) and text[start + 16] == '_'
+}
+
 // Whether a note is only shared from a register line, and without the lanes that the plan picks in
 // the whole note. Any bit that's set was set there too, so none was moved out of those lanes.
 spec fn shares_no_picked_bit(whole: Str, shared: SharedLine, plan: Plan) -> Bool {
@@ -84,18 +92,34 @@ proof fn cut_line_copies_no_note(whole: Str, cut: Str, plan: Plan, may_be_cut: B
 
   claim copies_no_note(whole, share_line(cut, plan, may_be_cut))
 
-  // Text is withheld if it has any of a note's hex: either 17 digits are left, or the cut is in
-  // them.
   prove every at in 0..cut.size {
-    if is_hex_run(whole, at, 32) { is_hex_run(cut, at, 17) or (may_be_cut and ends_in_hex(cut)) }
-  }
-
-  // With the underscore, either all of the hex is left, or the cut is in it.
-  prove every at in 0..cut.size {
-    if is_split_hex(whole, at) { is_split_hex(cut, at) or (may_be_cut and ends_in_hex(cut)) }
+    if is_note_hex(whole, at) { is_unsafe_text(cut, may_be_cut) }
+  } by {
+    cut_hex_is_unsafe(whole, cut, may_be_cut, at)
   }
 
   head_has_no_note(whole, cut, plan)
+}
+
+// Text is withheld if it has any of a note's hex: either 18 characters of it are left, or the cut
+// is in them.
+proof fn cut_hex_is_unsafe(whole: [u8], cut: [u8], may_be_cut: Bool, start: Int) {
+  require is_left_of(whole, cut, may_be_cut), is_note_hex(whole, start), start < cut.size
+
+  claim is_unsafe_text(cut, may_be_cut)
+
+  run_has_its_digits(cut, start, min(start + 18, cut.size), start + 16)
+}
+
+// Hex digits are all counted in their run, even if there's an underscore at `gap`.
+proof fn run_has_its_digits(text: [u8], start: Int, end: Int, gap: Int) {
+  require 0 <= start <= end <= text.size
+  require every at in start..end { digit_of(text[at]) < 16 or (at == gap and text[at] == '_') }
+  decreases end
+
+  claim run_before(text, end) >= end - start - Int(start <= gap < end and text[gap] == '_')
+
+  if start < end { run_has_its_digits(text, start, end - 1, gap) }
 }
 
 // A name is too short to hold a note's hex.

@@ -49,18 +49,19 @@ fn line_by_model(line: Str, has_ending: Bool) -> (Text, WithheldReason?) {
     return (head + note, none)
   }
 
-  if line.contains("\u{0}") { return ("[withheld]", :may_hold_register) }
-  digits = "0123456789abcdefABCDEF"
-  shape = line.bytes
-    .map(byte => if digits.has(byte) { "h" } else if byte == '_' { "_" } else { "-" })
-    .join("")
-  half = "h".repeat(16)
-  has_hex = shape.contains("{half}h") or shape.contains("{half}_{half}")
-  if has_hex or (not has_ending and (shape.ends_with("h") or shape.ends_with("{half}_"))) {
-    return ("[withheld]", :may_hold_register)
-  }
-
+  if is_unsafe_by_model(line, has_ending) { return ("[withheld]", :may_hold_register) }
   (line, none)
+}
+
+// Splits the text at all that can't be in a run of hex, and counts each part's digits.
+fn runs_by_model(text: [u8]) -> List<Int> {
+  shape = text.map(byte => if "0123456789abcdefABCDEF_".has(byte) { byte } else { u8(' ') })
+  shape.replace("_", "").split(' ').map(part => part.size)
+}
+
+fn is_unsafe_by_model(line: Str, has_ending: Bool) -> Bool {
+  runs = runs_by_model(line)
+  line.contains("\u{0}") or runs.any(run => run > 16) or (not has_ending and runs.last() != 0)
 }
 
 fn report_by_model(report: Str) -> RedactedCrashReport {

@@ -109,19 +109,29 @@ test "underscores after any of its hex digits never change whether text is withh
   }
 }
 
+test "text with underscores is withheld if a run has over 16 digits, or may have been cut" {
+  report = each(
+    "in ffffffff8000abcd_entry\n",
+    "{split[1..]}\n",
+    "{split[..32]}\n",
+    "{split.replace("_", "__")}\n",
+    "in fffffff8000abcd_",
+    "in ffffffff8000abcd__",
+  )
+  shared = redact_crash_report(report, Plan([]))
+  expect shared.text == "[withheld]\n"
+  expect shared.withheld.map(line => (line.line_number, line.reason)) == [(1, :may_hold_register)]
+}
+
 test "other text with underscores is copied" {
   report = """
     at 0xffff_ffff_8000_abcd
     at 0xffffffff_8000abcd
-    in ffffffff8000abcd_entry
     in ffffffff8000abcd_
-    {split[1..]}
-    {split[..32]}
-    {split.replace("_", "__")}
     {split.replace("_", "_ ")}
     {split.replace("_", " _")}
     {split.replace("_", " ")}
-    in {each("trap_", "fffffff8000abcd_", "ffffffff8000abcd__", "ffffffff8000abcd.")}
+    in {each("trap_", "ffffffff8000abcd.")}
     """
   shared = redact_crash_report(report, Plan([]))
   expect shared.text == "{report}\n"
