@@ -35,3 +35,41 @@ test "a last line with no ending is withheld if it ends in a run, even after an 
   expect_shared("pc = abcd_\n", "pc = abcd_\n")
   expect_shared("pc = __", "pc = __\n")
 }
+
+test "both parts of a register line that's wrapped in its hex are withheld" {
+  (report, position) = each(
+    ("v1 = 012\n3456789abcdef_fedcba9876543210:24,24,48,32\n", 3),
+    ("v1 = 0123456789abcdef\nfedcba9876543210:24,24,48,32\n", 16),
+  )
+  expect_shared(report, "v1 = [withheld]\n[withheld]\n", [
+    "line 1: malformed hex at position {position}: expected 32 hex digits and a colon",
+    as_text(2),
+  ])
+}
+
+test "text is withheld if it has over 4 hex digits, a colon and a decimal digit" {
+  line = each(
+    "fedcba9876543210:24,24,48,32",
+    "43210:24,24,48,32",
+    "4_3210:8",
+    "43210_:8",
+    "v2 = 0123456789abcdexfedcba9876543210:24,24,48,32",
+    "v2 = 0123456789abcdef fedcba9876543210:64,64",
+  )
+  expect_shared("{line}\n", "[withheld]\n", [as_text(1)])
+}
+
+test "times, addresses and hex that's too short to tell from them are copied" {
+  report = """
+    2027-01-07 12:30:45,012 trap at main.c:42
+    ffffffff8000abcd: 48 89 e5
+    pc = 0xffff_ffff_8000_abcd
+    pci 0000:00:1f.2
+    RSP: 0018:ffffc90000013e08
+    3210:24,24,48,32
+    v2 = 0123456789abcdef fedcba9876543210
+    43210:a 43210:_8 43210 :8 43210:
+
+    """
+  expect_shared(report, report)
+}
