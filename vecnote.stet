@@ -10,8 +10,8 @@
 pub module
 
 part crash, decode, encode, report
-part proofs/crash_cuts, proofs/crash_secrecy, proofs/cuts, proofs/round_trip, proofs/secrecy
-part proofs/underscore
+part proofs/crash_cuts, proofs/crash_damage, proofs/crash_secrecy, proofs/cuts, proofs/round_trip
+part proofs/secrecy, proofs/underscore
 
 must be proved
 must not panic

@@ -206,6 +206,39 @@ test "what's shared of a report in UTF-16 or UTF-32 doesn't depend on its secret
   }
 }
 
+test "a line that's wrapped or has lost its start shares no secret above the last 4 digits" (
+  drawn: List<Width>,
+  choices: U128,
+  register: U128,
+) {
+  picks = picks_of(drawn, choices)
+  plan = Plan([("key", LaneMask(picks.lanes))])
+  other = register.bit_xor(picks.secret_bits.shr(16).shl(16))
+  for gap in ["", "_"] {
+    first = " key = {hex_of(register, gap)}:{picks.widths}\r\n"
+    second = " key = {hex_of(other, gap)}:{picks.widths}\r\n"
+    for at in 0..=first.size {
+      expect vecnote.redact_crash_report(first[at..], plan)
+        == vecnote.redact_crash_report(second[at..], plan)
+      for wrap in ["\n", "\r\n", "\n  "] {
+        expect vecnote.redact_crash_report("{first[..at]}{wrap}{first[at..]}", plan)
+          == vecnote.redact_crash_report("{second[..at]}{wrap}{second[at..]}", plan)
+      }
+    }
+  }
+}
+
+test "text that holds a note is withheld, whichever character is lost, changed or added" {
+  note = "{each(hex, split)}:{each("8", "24,24,48,32")}"
+  for at in 0..=note.size {
+    for added in ["", "0", "f", "_", ":", ",", "x", " ", "=", "\r", "é"] {
+      for rest in [note[at..], note[min(at + 1, note.size)..]] {
+        expect redact("v2 = {note[..at]}{added}{rest} here\n").text == "[withheld]\n"
+      }
+    }
+  }
+}
+
 test "a register keeps just the lanes that neither the plan nor its mark picks" (
   drawn: List<Width>,
   by_plan: U128,
