@@ -1,7 +1,11 @@
 # Notes
 
 ## Open questions
-None.
+- Should a plan be rejected if one name is the end of another, and doesn't pick all of its lanes?
+  Say that it has `vacc` with lane 0, and `acc` with none. If a line of `vacc` is wrapped after the
+  `v`, or loses it, what's left is a good line of `acc`. Lane 0 is then shared, and nothing is
+  listed, against rule 16. The line can't be told from a real one, and the ticket asks for just its
+  own rules, so it's shared as before. README.md warns of it.
 
 ## Rules that must always hold
 1. A lane that I read is exactly its bits of the register, even if it crosses the middle.
@@ -27,6 +31,10 @@ None.
 13. Only the plan keeps a lane secret for certain. A cut can remove a mark without a trace, and a
     lane that only the mark picked is then shared as it stands. README.md warns me of that.
 14. A good note gives the same register and layout with the underscore as without it.
+15. A text line that holds a note with at least one lane is withheld, even if one character of the
+    note was lost, changed or added.
+16. If a register line is wrapped once, or loses its start, nothing is shared of a lane that my plan
+    picks, except in the note's last 4 hex digits. The open question has a case that isn't met.
 
 ## Other rules
 - A note is 32 hex digits, a colon, and the widths with commas between them. Lane 0 is the lowest
@@ -60,8 +68,9 @@ None.
   lane above 127 is part of the note, and makes it malformed.
 - A note that's malformed, or lacks a picked lane, becomes `[withheld]`, along with any mark. If it
   lacks several, the lowest is named, whether the plan or the mark picked it.
-- Any other line is text. It becomes `[withheld]` if it has a zero byte, or a run of more than 16
-  hex digits. So does a last line with no line ending, if it ends in a run.
+- Any other line is text. It becomes `[withheld]` if it has a zero byte, a run of more than 16 hex
+  digits, or a run of more than 4 that's followed directly by a colon and a decimal digit. So does a
+  last line with no line ending, if it ends in a run.
 - A run of hex starts at a hex digit, and goes on through any hex digits and underscores. Only the
   digits count, so `ffffffff8000abcd_entry` has a run of 17.
 - A CR with no LF after it isn't a line ending, so a register line that's cut between the two is

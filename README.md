@@ -108,7 +108,8 @@ That prints:
 - Any other line is text. A *run* of hex in it starts at a hex digit, and goes on through any hex
   digits and underscores, with only the digits counted. Text is copied, unless it:
   - has a zero byte, as it does in UTF-16,
-  - has a run of more than 16 digits, or
+  - has a run of more than 16 digits,
+  - has a run of more than 4 that's followed directly by a colon and a decimal digit, or
   - is the last line, has no line ending, and ends in a run.
 
   That catches some harmless text too, such as a long build ID or `ffffffff8000abcd_entry`.
@@ -116,11 +117,17 @@ That prints:
   `reason`. That's `:may_hold_register` for text, or `:bad_note(problem)` for a note that's
   malformed or lacks a picked lane, with positions counted from the note's start.
 
-**Text isn't understood, so a secret that's written any other way is shared,** such as one in
-decimal or in short groups of hex. So is a damaged note in a text line, if what's left of its hex is
-too short to be withheld. That can be 16 digits, or more if it has the underscore. It can happen if
-a note loses digits, if a line ending or other text is added after a cut, or if **a register line is
-wrapped,** since its second line is text even when the plan has that register.
+**Text isn't understood, so some secrets still get through,** with nothing listed for their line:
+- A run of up to 16 digits with no widths after it. That's **all 32 digits of a note that's split in
+  half and has lost its widths,** as in `v2 = 0123456789abcdef fedcba9876543210`. It's also the
+  first part of a text line's note, if the line is wrapped there, or if a line ending or other text
+  is added after a cut.
+- A tail of up to 4 digits, even with widths after it, as in `3210:24,24,48,32`. If a register line
+  is wrapped there or loses its start, those 16 bits are shared even if the plan picks them.
+- A secret that's written any other way, such as in decimal, or in short groups with spaces between.
+
+**If one name in a plan is the end of another, have it pick the longer name's lanes too.** With
+`vacc` and `acc`, a line of `vacc` that's wrapped after the `v`, or loses it, is redacted as `acc`.
 
 **Put a secret lane in the plan, and don't rely on a mark to hide it.** A cut can remove a mark
 without a trace, and a lane that only the mark picked is then shared as it stands. A mark that this
@@ -128,8 +135,8 @@ package wrote is safe to lose, since its lanes are zero already.
 
 ## What's proved
 These hold for every register, layout, note, plan and report. A *good* note is one that `decode`
-accepts. A *cut* removes the end of a text and adds nothing, not even a line ending. The rules about
-cuts don't cover other damage, such as a lost digit or a wrapped line.
+accepts. A *cut* removes the end of a text and adds nothing, not even a line ending. Other damage is
+covered only where a rule names it.
 - A lane's value is exactly its bits of the register. Writing back the value that was read leaves
   the register unchanged, and writing any value changes no bit outside that lane.
 - A note that's made from lanes has those lanes, and zeros above the last one.
@@ -161,6 +168,12 @@ cuts don't cover other damage, such as a lost digit or a wrapped line.
 - Wherever a crash report is cut, even between a CR and its LF, a register line with a good note
   shares no bit of a lane that the plan picks. Nor is any digit copied from a text line's run of 32
   hex digits, with or without an underscore in the middle.
+- A text line that holds a good note with at least one lane is withheld, even if one character of
+  the note was lost, changed or added. A line ending that's put there makes two lines, and isn't
+  covered.
+- If a register line has a good note with at least one lane, then no start or end of it, taken as a
+  line, shares a bit of a lane that the plan picks, except in the note's last 4 hex digits. That
+  leaves out a plan in which the end of the line's name is another name that lacks one of its lanes.
 - No input makes a call panic, short of running out of memory, or one of the mistakes in the next
   section.
 
@@ -183,6 +196,8 @@ That a mark is spelled exactly is checked on every call, by writing it back and 
 - That what's shared of a crash report doesn't depend on the hex of a note that's cut short, or of
   one in a text line. The proof only says that none of it is copied.
 - That what's shared of a crash report in UTF-16 or UTF-32 doesn't depend on its secrets.
+- That a whole report shares no picked bit above the last 4 digits, if a register line is wrapped
+  once or loses its start. That proof starts from the line's two parts.
 - The wording of the messages, and that each gives its problem's number.
 - That no other public name has a condition for its caller to meet (test/contracts.sh).
 - The demo.

@@ -9,6 +9,9 @@ claim every byte: u8 { spaces.has(byte) == (byte == ' ' or byte == '\t') }
 // A 64-bit address has this many hex digits, so it's shared, and a register's 32 aren't.
 const max_hex_run = 16
 
+// A time or a PCI address has up to this many before a colon and a digit, so it's shared too.
+const max_note_tail = 4
+
 pub data RedactedCrashReport { text: Text, withheld: List<WithheldLine> }
 
 // Lines are counted from 1, as in an editor.
@@ -118,10 +121,12 @@ fn may_hold_register(text: [u8], may_be_cut: Bool) -> Bool {
   for at, byte in text {
     invariant 0 <= digits <= 16 and digits == run_before(text, at)
     invariant every end in 0..=at { run_before(text, end) <= 16 }
+    invariant every colon in 0..=at { not is_note_tail(text, colon) }
 
     carried = if byte == '_' { digits } else { 0 }
     digits = if byte.to_digit(16) is none { carried } else { digits + 1 }
-    if digits > max_hex_run { return true }
+    if digits <= max_note_tail { continue }
+    if digits > max_hex_run or text[at + 1..] is [':', '0'..='9', ..] { return true }
   }
 
   may_be_cut and digits > 0
@@ -204,6 +209,7 @@ spec fn is_replaced(register: RegisterLine, rest: Replacement) -> Bool {
 spec fn is_unsafe_text(text: [u8], may_be_cut: Bool) -> Bool {
   text.has(0)
     or (any end in 0..=text.size { run_before(text, end) > 16 })
+    or (any colon in 0..text.size { is_note_tail(text, colon) })
     or (may_be_cut and run_before(text, text.size) > 0)
 }
 
@@ -218,4 +224,12 @@ spec fn run_before(text: [u8], end: Int) -> Int {
   if end == 0 { return 0 }
   if digit_of(text[end - 1]) < 16 { return run_before(text, end - 1) + 1 }
   if text[end - 1] == '_' { run_before(text, end - 1) } else { 0 }
+}
+
+// Whether there's a colon here, between a run of more than 4 hex digits and a decimal digit.
+spec fn is_note_tail(text: [u8], colon: Int) -> Bool {
+  0 <= colon < text.size - 1
+    and run_before(text, colon) > 4
+    and text[colon] == ':'
+    and digit_of(text[colon + 1]) < 10
 }

@@ -74,3 +74,7 @@ proof fn next_picked(mask: LaneMask, lane: Int, next: Int) {
       + (if before.size == 0 { opening } else { "," }).bytes
       + signed_decimal(lane)
 }
+
+pub proof fn mark_has_no_sign(mask: LaneMask) {
+  claim every byte in written_mark(mask) { byte != '=' }
+}

@@ -144,7 +144,7 @@ proof fn cut_line_shares_no_picked_bit(whole: Str, cut: Str, plan: Plan, may_be_
 
   if read_register_line(cut, plan) is some(left) and decode(left.note) succeeds {
     cut_register_is_the_same(whole, cut, plan)
-    note_has_no_spaces(left.note)
+    note_has_no_space_or_sign(left.note)
     note_is_in_its_line(cut, plan)
     if read_register_line(whole, plan) is some(register) {
       // What's left of the note has no spaces, so it can't reach into the whole line's mark.
@@ -171,23 +171,23 @@ proof fn note_is_in_its_line(line: Str, plan: Plan) {
   }
 }
 
-proof fn note_has_no_spaces(note: Str) {
+proof fn note_has_no_space_or_sign(note: Str) {
   require decode(note) succeeds
 
-  claim note.size > 0 and every byte in note.bytes { byte > ' ' }
+  claim note.size > 0 and every byte in note.bytes { byte > ' ' and byte != '=' }
 
   start = colon_of(note) + 1
-  if note.size > start { widths_have_no_spaces(none, note[start..]) }
+  if note.size > start { widths_have_no_space_or_sign(none, note[start..]) }
 }
 
-proof fn widths_have_no_spaces(so_far: Int?, text: [u8]) {
+proof fn widths_have_no_space_or_sign(so_far: Int?, text: [u8]) {
   require (so_far else 0) >= 0, widths_after(so_far, text) is not none
   decreases text.size
 
-  claim every byte in text { byte > ' ' }
+  claim every byte in text { byte > ' ' and byte != '=' }
 
   if text.size > 0 {
     next: Int? = if '0' <= text[0] <= '9' { (so_far else 0) * 10 + text[0] - '0' } else { none }
-    widths_have_no_spaces(next, text[1..])
+    widths_have_no_space_or_sign(next, text[1..])
   }
 }

@@ -60,6 +60,14 @@ fn runs_by_model(text: [u8]) -> List<Int> {
 }
 
 fn is_unsafe_by_model(line: Str, has_ending: Bool) -> Bool {
+  parts = line.split(':').list()
+  for at in 1..parts.size {
+    starts_widths = parts[at].get(0) is some(byte) and byte.is_digit()
+    if starts_widths and runs_by_model(parts[at - 1]).last() is some(run) and run > 4 {
+      return true
+    }
+  }
+
   runs = runs_by_model(line)
   line.contains("\u{0}") or runs.any(run => run > 16) or (not has_ending and runs.last() != 0)
 }
