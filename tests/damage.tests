@@ -81,3 +81,26 @@ test "times, addresses and hex that's too short to tell from them are copied" {
     """
   expect_shared(report, report)
 }
+
+test "a last line with no ending is withheld if its widths don't fill the register" {
+  listed: List<Text> = ["line 1: the note may be cut short"]
+  expect_shared("v1 = {hex}:24,24,48,{each("3", "31")}", "v1 = [withheld]\n", listed)
+  expect_shared("acc = {hex}:{each("", "24,24 blanked 0", "24,24 ")}", "acc = [withheld]\n", listed)
+}
+
+test "a last line with no ending keeps its answer if its widths are full, or its note is bad" {
+  expect_shared(
+    "v1 = {hex}:24,24,48,32",
+    "v1 = 01234567000000000000ba9876543210:24,24,48,32 blanked 2\n",
+  )
+  expect_shared("v1 = {hex}:24,2", "v1 = [withheld]\n", ["line 1: the layout has no lane 2"])
+  expect_shared("acc = {hex}:24,", "acc = [withheld]\n", [
+    "line 1: malformed layout at position 36: expected widths such as 24,48",
+  ])
+}
+
+test "widths that don't fill the register are shared from a line that's ended, or a plain report" {
+  note = "00000007000000000000ba9876543210:24,24,48,3"
+  expect_shared("v1 = {hex}:24,24,48,3{each("\n", "\r\n")}", "v1 = {note} blanked 2\n")
+  expect vecnote.redact_report("{hex}:24,24,48,3", LaneMask([2])) == "{note}\n"
+}
