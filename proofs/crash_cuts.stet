@@ -1,8 +1,9 @@
-// The proof that a crash report which was cut short gives away no secret.
+// The proof that a crash report which was cut short gives away no secret, and shows no false value.
 
 part of vecnote
 
-// Wherever a crash report is cut, each line that's shared keeps the secrets of the whole line.
+// Wherever a crash report is cut, each line that's shared keeps the secrets of the whole line, and
+// is true to the rest of it.
 pub proof fn cut_crash_report_shares_no_secret(whole: Str, cut: Str, plan: Plan, index: Int) {
   require whole.starts_with(cut), 0 <= index < cut.lines().size
 
@@ -11,6 +12,7 @@ pub proof fn cut_crash_report_shares_no_secret(whole: Str, cut: Str, plan: Plan,
   claim index < whole.lines().size
   claim copies_no_note(whole.lines()[index], share_line(line, plan, may_be_cut))
   claim shares_no_picked_bit(whole.lines()[index], share_line(line, plan, may_be_cut), plan)
+  claim shows_no_false_lane(whole.lines()[index], share_line(line, plan, may_be_cut), plan)
 
   lines_are_cut(whole, cut, index)
   cut_line_copies_no_note(whole.lines()[index], line, plan, may_be_cut)
@@ -51,6 +53,14 @@ spec fn shares_no_picked_bit(whole: Str, shared: SharedLine, plan: Plan) -> Bool
   } else {
     true
   }
+}
+
+// Whether a good note that's shared has all of its widths, and each lane has its true value unless
+// it's marked as blanked.
+spec fn shows_no_false_lane(whole: Str, shared: SharedLine, plan: Plan) -> Bool {
+  :redacted(note, marked) = shared.rest else return true
+  register = read_register_line(whole, plan) else return false
+  if decode(register.note) returns original { note.is_redaction_of(original, marked) } else { true }
 }
 
 // A line that's cut between a CR and its LF keeps the CR.

@@ -189,6 +189,21 @@ test "wherever a crash report is cut, what's shared doesn't depend on its secret
   }
 }
 
+test "wherever a good note is cut, it's either listed, or shared as if it were whole" (
+  drawn: List<Width>,
+  choices: U128,
+  register: U128,
+) {
+  picks = picks_of(drawn, choices)
+  plan = Plan([("key", LaneMask(picks.lanes))])
+  report = "key={register.hex(32)}:{picks.widths}\r\n"
+  whole = vecnote.redact_crash_report(report, plan)
+  for size in "key=".size..report.size {
+    cut = vecnote.redact_crash_report(report[..size], plan)
+    expect cut == whole or (cut.text == "key=[withheld]\n" and cut.withheld.size == 1)
+  }
+}
+
 // ASCII text in UTF-16 or UTF-32, which has zero bytes before or after each character.
 fn widened(text: Str, unit: Str) -> Text {
   text.trim_prefix("\u{feff}").char_list().map(char => unit.replace("c", "{char}")).join("")
