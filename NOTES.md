@@ -35,6 +35,8 @@
     note was lost, changed or added.
 16. If a register line is wrapped once, or loses its start, nothing is shared of a lane that my plan
     picks, except in the note's last 4 hex digits. The open question has a case that isn't met.
+17. Wherever a crash report is cut short, a good note is either withheld or shared with all of its
+    widths.
 
 ## Other rules
 - A note is 32 hex digits, a colon, and the widths with commas between them. Lane 0 is the lowest
@@ -68,6 +70,8 @@
   lane above 127 is part of the note, and makes it malformed.
 - A note that's malformed, or lacks a picked lane, becomes `[withheld]`, along with any mark. If it
   lacks several, the lowest is named, whether the plan or the mark picked it.
+- So does any other note whose widths add up to less than 128, if it's on the last line and that has
+  no line ending. The reason is then "the note may be cut short".
 - Any other line is text. It becomes `[withheld]` if it has a zero byte, a run of more than 16 hex
   digits, or a run of more than 4 that's followed directly by a colon and a decimal digit. So does a
   last line with no line ending, if it ends in a run.

@@ -104,7 +104,8 @@ That prints:
   `BadPlan`, which is `:bad_name(place)` or `:repeated_name(place)`, counted from 0.
 - A register line is a name from the plan, `=` and a note, with any spaces or tabs around them. Its
   note is redacted, and followed by a mark that lists any picked lanes, such as ` blanked 0,2`. If
-  the line already has a mark, those lanes count as picked too.
+  the line already has a mark, those lanes count as picked too. If it's the last line and has no
+  line ending, it's withheld unless its widths add up to 128, since it may have lost some.
 - Any other line is text. A *run* of hex in it starts at a hex digit, and goes on through any hex
   digits and underscores, with only the digits counted. Text is copied, unless it:
   - has a zero byte, as it does in UTF-16,
@@ -115,7 +116,8 @@ That prints:
   That catches some harmless text too, such as a long build ID or `ffffffff8000abcd_entry`.
 - No crash report is rejected. Each withheld line has a `line_number`, counted from 1, and a
   `reason`. That's `:may_hold_register` for text, or `:bad_note(problem)` for a note that's
-  malformed or lacks a picked lane, with positions counted from the note's start.
+  malformed or lacks a picked lane, with positions counted from the note's start. Any other note
+  that may have lost some of its widths gets `:may_be_cut_short`.
 
 **Text isn't understood, so some secrets still get through,** with nothing listed for their line:
 - A run of up to 16 digits with no widths after it. That's **all 32 digits of a note that's split in
@@ -158,7 +160,8 @@ covered only where a rule names it.
 - A plan is accepted exactly when its names are good and none is repeated, and then gives just those
   names their masks. Otherwise it's rejected with the place of the first entry that's wrong.
 - In a crash report, a register line's note is redacted as above and marked with the picked lanes,
-  or is withheld with the problem that decoding or redacting it gives.
+  or is withheld with the problem that decoding or redacting it gives. A note with no problem is
+  withheld exactly when its line is the last, has no ending, and has widths of under 128 in all.
 - A text line is withheld exactly in the cases that are listed under "Crash reports". Otherwise it's
   copied, or left empty if it's blank.
 - Each line of a crash report keeps its number, and `withheld` lists just the withheld lines, in
@@ -168,6 +171,8 @@ covered only where a rule names it.
 - Wherever a crash report is cut, even between a CR and its LF, a register line with a good note
   shares no bit of a lane that the plan picks. Nor is any digit copied from a text line's run of 32
   hex digits, with or without an underscore in the middle.
+- Wherever a crash report is cut, a register line's good note is only shared with all of its widths,
+  and each lane then has its true value or is marked as blanked.
 - A text line that holds a good note with at least one lane is withheld, even if one character of
   the note was lost, changed or added. A line ending that's put there makes two lines, and isn't
   covered.

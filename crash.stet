@@ -20,6 +20,7 @@ pub data WithheldLine { line_number: Int, reason: WithheldReason }
 pub type WithheldReason =
   | may_hold_register  // The line is text, and may have all or part of a note's hex.
   | bad_note(Problem)  // The line is a register's. Positions are counted from its note's start.
+  | may_be_cut_short   // The line is a register's, and may have lost some of its widths.
 
 WithheldLine is Shown {
   fn text(self) -> Text { "line {@line_number}: {@reason}" }
@@ -30,6 +31,7 @@ WithheldReason is Shown {
     match self {
       :may_hold_register => "the text may hold a register"
       :bad_note(problem) => "{problem}"
+      :may_be_cut_short => "the note may be cut short"
     }
   }
 }
@@ -43,7 +45,8 @@ data SharedLine { copied: Str, rest: Replacement }
 type Replacement = nothing | redacted(Note, LaneMask) | withheld(WithheldReason)
 
 // Returns the report with each of the plan's registers redacted and marked, and each line ended by
-// LF. Text is copied. Whatever may hold a secret and can't be redacted is withheld, and listed.
+// LF. Text is copied. Whatever may hold a secret and can't be redacted is withheld, and listed, and
+// so is a note that may have been cut short.
 pub fn redact_crash_report(report: Str, plan: Plan) -> RedactedCrashReport {
   spec count = report.lines().size
   claim result.text == text_of_first(count, report, plan)
@@ -68,7 +71,7 @@ pub fn redact_crash_report(report: Str, plan: Plan) -> RedactedCrashReport {
 
 fn share_line(line: Str, plan: Plan, may_be_cut: Bool) -> SharedLine {
   claim if read_register_line(line, plan) is some(register) {
-    result.copied == register.head and is_replaced(register, result.rest)
+    result.copied == register.head and is_replaced(register, may_be_cut, result.rest)
   } else if is_unsafe_text(line, may_be_cut) {
     result.copied == "" and result.rest is :withheld(:may_hold_register)
   } else {
@@ -78,6 +81,11 @@ fn share_line(line: Str, plan: Plan, may_be_cut: Bool) -> SharedLine {
   if read_register_line(line, plan) is some(register) {
     note = redact_line(register.note, register.mask) catch problem {
       return SharedLine { copied: register.head, rest: :withheld(:bad_note(problem)) }
+    }
+
+    // Widths that fill the register can't have been cut. Any others may have been.
+    if may_be_cut and note.layout.total_width() < bits.register_width {
+      return SharedLine { copied: register.head, rest: :withheld(:may_be_cut_short) }
     }
 
     return SharedLine { copied: register.head, rest: :redacted(note, register.mask) }
@@ -195,14 +203,19 @@ spec fn written_line(line: SharedLine) -> [u8] {
   line.copied.bytes + rest + ['\n']
 }
 
-// Whether the note is redacted with the line's mask, or withheld for the problem that it has alone.
-spec fn is_replaced(register: RegisterLine, rest: Replacement) -> Bool {
-  match rest {
-    :redacted(note, mask) =>
-      mask == register.mask and redact_line(register.note, mask) returns alone and note == alone
-    :withheld(:bad_note(problem)) =>
-      redact_line(register.note, register.mask) fails alone and problem == alone
-    else => false
+// Whether the note is redacted with the line's mask, or withheld for the problem that it has alone,
+// or because a cut may have taken some of its widths.
+spec fn is_replaced(register: RegisterLine, may_be_cut: Bool, rest: Replacement) -> Bool {
+  if redact_line(register.note, register.mask) returns alone {
+    if may_be_cut and alone.layout.width_list().sum() < 128 {
+      rest is :withheld(:may_be_cut_short)
+    } else {
+      rest is :redacted(note, mask) and note == alone and mask == register.mask
+    }
+  } else {
+    rest is :withheld(:bad_note(problem))
+      and redact_line(register.note, register.mask) fails alone
+      and problem == alone
   }
 }
 

@@ -17,6 +17,7 @@ pub proof fn cut_crash_report_shares_no_secret(whole: Str, cut: Str, plan: Plan,
   lines_are_cut(whole, cut, index)
   cut_line_copies_no_note(whole.lines()[index], line, plan, may_be_cut)
   cut_line_shares_no_picked_bit(whole.lines()[index], line, plan, may_be_cut)
+  cut_line_shows_no_false_lane(whole.lines()[index], line, plan, may_be_cut)
 }
 
 // Whether what's copied is the start of the whole line, and stops before any note's hex in it.
@@ -153,14 +154,42 @@ proof fn cut_line_shares_no_picked_bit(whole: Str, cut: Str, plan: Plan, may_be_
   claim shares_no_picked_bit(whole, share_line(cut, plan, may_be_cut), plan)
 
   if read_register_line(cut, plan) is some(left) and decode(left.note) succeeds {
+    cut_note_is_the_start(whole, cut, plan)
+    if read_register_line(whole, plan) is some(register) {
+      cut_note_shares_no_picked_bit(register.note, left.note, left.mask)
+    }
+  }
+}
+
+proof fn cut_line_shows_no_false_lane(whole: Str, cut: Str, plan: Plan, may_be_cut: Bool) {
+  require is_left_of(whole, cut, may_be_cut)
+
+  claim shows_no_false_lane(whole, share_line(cut, plan, may_be_cut), plan)
+
+  if not may_be_cut {
+    prove cut == whole
+  } else if read_register_line(cut, plan) is some(left) and decode(left.note) succeeds {
+    cut_note_is_the_start(whole, cut, plan)
+    if read_register_line(whole, plan) is some(register) {
+      full_note_was_not_cut(register.note, left.note)
+    }
+  }
+}
+
+// What's left of a good note has no spaces, so it can't reach into the whole line's mark.
+proof fn cut_note_is_the_start(whole: Str, cut: Str, plan: Plan) {
+  require is_start_of(whole, cut)
+
+  claim if read_register_line(cut, plan) is some(left) and decode(left.note) succeeds {
+    planned_mask(whole, plan) == planned_mask(cut, plan)
+      and read_register_line(whole, plan) is some(register)
+      and register.note.starts_with(left.note)
+  }
+
+  if read_register_line(cut, plan) is some(left) and decode(left.note) succeeds {
     cut_register_is_the_same(whole, cut, plan)
     note_has_no_space_or_sign(left.note)
     note_is_in_its_line(cut, plan)
-    if read_register_line(whole, plan) is some(register) {
-      // What's left of the note has no spaces, so it can't reach into the whole line's mark.
-      prove register.note.starts_with(left.note)
-      cut_note_shares_no_picked_bit(register.note, left.note, left.mask)
-    }
   }
 }
 

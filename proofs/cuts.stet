@@ -24,6 +24,37 @@ pub proof fn cut_note_shares_no_picked_bit(whole: Str, cut: Str, mask: LaneMask)
   }
 }
 
+// If what's left of a good note has widths that add up to 128, it's still the same note.
+proof fn full_note_was_not_cut(whole: Str, cut: Str) {
+  require whole.starts_with(cut)
+
+  claim if decode(whole) returns original and decode(cut) returns left {
+    left.layout.width_list().sum() < 128 or left == original
+  }
+
+  if decode(whole) returns original and decode(cut) returns left {
+    prove left.register == original.register
+    start = colon_of(cut) + 1
+    if cut.size > start { widths_are_cut(none, whole[start..], cut[start..]) }
+    if left.layout.width_list().sum() >= 128 {
+      full_widths_were_not_cut(original.layout.width_list(), left.layout.width_list())
+      layouts.same_widths_are_equal(left.layout, original.layout)
+    }
+  }
+}
+
+proof fn full_widths_were_not_cut(whole: [Int], cut: [Int]) {
+  require layouts.is_layout(whole), is_cut_from(whole, cut), cut.sum() >= 128
+
+  claim cut == whole
+
+  last = cut.size - 1
+  prove cut[..last] == whole[..last]
+  prove cut.sum() == cut[..last].sum() + cut[last]
+  prove whole.sum() == whole[..last].sum() + whole[last] + whole[last + 1..].sum()
+  prove whole[last + 1..].sum() >= whole.size - cut.size
+}
+
 // Whether these are the first of the whole list's widths, of which the last may be smaller.
 spec fn is_cut_from(whole: [Int], cut: [Int]) -> Bool {
   cut.size <= whole.size

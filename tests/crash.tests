@@ -62,8 +62,8 @@ test "a note that's malformed, or lacks a picked lane, is withheld with its own 
   ])
 }
 
-test "a last line with no ending is redacted or withheld, if it may be a note that was cut" {
-  expect_shared("v1 = {hex}:24,24,4", "v1 = 00000000000000000000ba9876543210:24,24,4 blanked 2\n")
+test "a last line with no ending is withheld, if it may be a note that was cut" {
+  expect_shared("v1 = {hex}:24,24,4", "v1 = [withheld]\n", [(1, :may_be_cut_short)])
   expect_shared("v1 = 0123456789ab", "v1 = [withheld]\n", [(1, :bad_note(:bad_hex(12)))])
   expect_shared("v2 = 0123456789ab", "[withheld]\n", [(1, :may_hold_register)])
   expect_shared("end of report", "end of report\n")

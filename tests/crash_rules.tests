@@ -17,8 +17,8 @@ fn mark_by_model(lanes: [Int]) -> Text {
   if lanes.is_empty() { "" } else { " blanked {lanes.map(lane => "{lane}").join(",")}" }
 }
 
-// Looks for the mark from the end of the line.
-fn note_by_model(rest: Str, picked: [Int]) -> Text {
+// Looks for the mark from the end of the line. Returns what's shared, and the sum of its widths.
+fn note_by_model(rest: Str, picked: [Int]) -> (Text, Int) {
   var note = rest, lanes = copy picked
   if rest.cut_last_text(" blanked ") is (before, some(list)) {
     marked = List.filled_by(128, lane => lane).filter(lane => list.split(',').has("{lane}"))
@@ -30,7 +30,7 @@ fn note_by_model(rest: Str, picked: [Int]) -> Text {
 
   var decoded = vecnote.decode(note)
   decoded.redact(LaneMask(lanes))
-  vecnote.encode(decoded) + mark_by_model(lanes.sorted())
+  (vecnote.encode(decoded) + mark_by_model(lanes.sorted()), decoded.layout.widths().sum())
 }
 
 // Tries each of the plan's names at the start of the line.
@@ -42,10 +42,11 @@ fn line_by_model(line: Str, has_ending: Bool) -> (Text, WithheldReason?) {
     after_sign = after_name.trim_chars(blanks).strip_prefix("=") else continue
     rest = after_sign.trim_start_chars(blanks)
     head = line.trim_end_chars(blanks).trim_suffix(rest)
-    note = note_by_model(rest, picked) catch problem {
+    (note, width) = note_by_model(rest, picked) catch problem {
       return ("{head}[withheld]", :bad_note(problem))
     }
 
+    if not has_ending and width < 128 { return ("{head}[withheld]", :may_be_cut_short) }
     return (head + note, none)
   }
 
