@@ -55,6 +55,7 @@ pub fn redact_crash_report(report: Str, plan: Plan) -> RedactedCrashReport {
   lines = report.lines()
   var text = "", withheld = List<WithheldLine>()
   for index, line in lines {
+    // The text and the list both cover just the lines that are done.
     invariant text == text_of_first(index, report, plan)
     invariant withheld == withheld_of_first(index, report, plan)
 

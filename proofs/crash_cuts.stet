@@ -166,9 +166,7 @@ proof fn cut_line_shows_no_false_lane(whole: Str, cut: Str, plan: Plan, may_be_c
 
   claim shows_no_false_lane(whole, share_line(cut, plan, may_be_cut), plan)
 
-  if not may_be_cut {
-    prove cut == whole
-  } else if read_register_line(cut, plan) is some(left) and decode(left.note) succeeds {
+  if may_be_cut and read_register_line(cut, plan) is some(left) and decode(left.note) succeeds {
     cut_note_is_the_start(whole, cut, plan)
     if read_register_line(whole, plan) is some(register) {
       full_note_was_not_cut(register.note, left.note)

@@ -88,8 +88,6 @@ proof fn tail_is_found(note: [u8], text: [u8], colon: Int) {
 
   claim is_note_tail(text, colon)
 
-  prove every i in colon - 5..colon + 2 { text[i] == note[colon_of(note) + i - colon] }
-
   run_has_its_digits(text, colon - 5, colon, -1)
 }
 
@@ -128,6 +126,5 @@ proof fn line_has_one_sign(line: Str, plan: Plan) {
     (note, marked) = marks.split_mark(rest)
     marks.mark_has_no_sign(marked)
     prove every byte in rest.bytes { byte != '=' }
-    prove every at in register.head.size..last { line[at] == rest[at - register.head.size] }
   }
 }

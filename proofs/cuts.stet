@@ -47,12 +47,6 @@ proof fn full_widths_were_not_cut(whole: [Int], cut: [Int]) {
   require layouts.is_layout(whole), is_cut_from(whole, cut), cut.sum() >= 128
 
   claim cut == whole
-
-  last = cut.size - 1
-  prove cut[..last] == whole[..last]
-  prove cut.sum() == cut[..last].sum() + cut[last]
-  prove whole.sum() == whole[..last].sum() + whole[last] + whole[last + 1..].sum()
-  prove whole[last + 1..].sum() >= whole.size - cut.size
 }
 
 // Whether these are the first of the whole list's widths, of which the last may be smaller.
