@@ -128,6 +128,9 @@ That prints:
   is wrapped there or loses its start, those 16 bits are shared even if the plan picks them.
 - A secret that's written any other way, such as in decimal, or in short groups with spaces between.
 
+A cut in the widths is only noticed if nothing follows it. If a line ending does, as after a wrap,
+the shorter widths are taken as they stand, and the bits above them are shown as zeros.
+
 **If one name in a plan is the end of another, have it pick the longer name's lanes too.** With
 `vacc` and `acc`, a line of `vacc` that's wrapped after the `v`, or loses it, is redacted as `acc`.
 
