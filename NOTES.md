@@ -1,27 +1,22 @@
 # Notes
 
-## Open questions
-- Should a plan be rejected if one name is the end of another, and doesn't pick all of its lanes?
-  Say that it has `vacc` with lane 0, and `acc` with none. If a line of `vacc` is wrapped after the
-  `v`, or loses it, what's left is a good line of `acc`. Lane 0 is then shared, and nothing is
-  listed, against rule 16. The line can't be told from a real one, and the ticket asks for just its
-  own rules, so it's shared as before. README.md warns of it.
-
 ## Rules that must always hold
 1. A lane that I read is exactly its bits of the register, even if it crosses the middle.
 2. If I read a lane and write the same value back, the register is unchanged. Writing a lane never
    changes another.
-3. Redaction clears every bit of the lanes that I picked, so nothing of them is shared.
-4. A redacted note has the lanes that I didn't pick, unchanged, and every other bit of its register
-   is zero. That includes the bits above the last lane, even if I pick nothing.
-5. If I encode a register and decode the note, I get the same register and layout.
+3. A redacted note has the lanes that I didn't pick, unchanged, and every other bit of its register
+   is zero. That's every bit of the lanes that I picked, and the bits above the last lane, even if I
+   pick nothing.
+4. If I encode a register and decode the note, I get the same register and layout.
+5. A good note gives the same register and layout with the underscore as without it.
 6. A layout of more than 128 bits, or a note with malformed hex, is rejected, and I'm told the first
    lane or character that's wrong, counted in the note as I gave it.
 7. No note, however damaged, crashes my debugger.
 8. Wherever a note is cut short, redacting what's left is either rejected, or shares no bit of the
    lanes that my mask picks in the whole note.
 9. Wherever a crash report is cut short, nothing is shared of a lane that my plan picks, or of the
-   hex of a note that's in a text line.
+   hex of a note that's in a text line. A good note is either withheld or shared with all of its
+   widths.
 10. Two crash reports that differ only in picked lanes give the same text and the same list of
     withheld lines.
 11. A register line that isn't withheld keeps every lane that wasn't picked, and a text line that
@@ -30,13 +25,13 @@
     and why.
 13. Only the plan keeps a lane secret for certain. A cut can remove a mark without a trace, and a
     lane that only the mark picked is then shared as it stands. README.md warns me of that.
-14. A good note gives the same register and layout with the underscore as without it.
-15. A text line that holds a note with at least one lane is withheld, even if one character of the
-    note was lost, changed or added.
-16. If a register line is wrapped once, or loses its start, nothing is shared of a lane that my plan
-    picks, except in the note's last 4 hex digits. The open question has a case that isn't met.
-17. Wherever a crash report is cut short, a good note is either withheld or shared with all of its
-    widths.
+14. A text line that holds a note with at least one lane is withheld, even if one character of the
+    note was lost, changed or added. The exception is a line ending that's put there, which makes
+    two lines.
+15. If a register line is wrapped once, or loses its start, nothing is shared of a lane that my plan
+    picks, except in the note's last 4 hex digits. That leaves out a plan in which the end of the
+    line's name is another name that lacks one of its lanes. Such a plan is still accepted, since
+    both names can be real ones.
 
 ## Other rules
 - A note is 32 hex digits, a colon, and the widths with commas between them. Lane 0 is the lowest

@@ -59,7 +59,6 @@ test "text is withheld if it has over 4 hex digits, a colon and a decimal digit"
   expect_shared("{line}\n", "[withheld]\n", [as_text(1)])
 }
 
-// This is the open question in NOTES.md.
 test "a line that loses the start of its name is read as another register's, if the plan has one" {
   plan = Plan([("vacc", LaneMask([0])), ("acc", LaneMask([]))])
   shared = vecnote.redact_crash_report("v\nacc = {hex}:64,64\n", plan)
