@@ -1,7 +1,4 @@
-import ./samples { Width, is_set, sample_note, widths_that_fit }
-
-const sample_hex = "0123456789abcdeffedcba9876543210"
-const sample_text = "0123456789abcdeffedcba9876543210:24,24,48,32"
+import ./samples { Width, hex, is_set, sample_note, sample_text, widths_that_fit }
 
 test "the format, worked by hand" { expect encode(sample_note()) == sample_text }
 
@@ -13,7 +10,7 @@ test "a register always takes 32 digits, and a layout may have no lanes" {
 
 test "upper-case hex, leading zeros in a width, and an empty layout are accepted" {
   expect decode("0123456789ABCDEFfedcba9876543210:024,24,0048,32") == sample_note()
-  expect decode("{sample_hex}:").layout == Layout([])
+  expect decode("{hex}:").layout == Layout([])
 }
 
 test "every byte that isn't a hex digit is rejected with its position" {
@@ -45,25 +42,25 @@ test "hex that's too short or too long is rejected with its position" {
 }
 
 test "a malformed list of widths is rejected with its position" {
-  expect decode("{sample_hex}:,8") fails :bad_layout(33)
-  expect decode("{sample_hex}:-8") fails :bad_layout(33)
-  expect decode("{sample_hex}:8;8") fails :bad_layout(34)
-  expect decode("{sample_hex}:8\n") fails :bad_layout(34)
-  expect decode("{sample_hex}:8,,8") fails :bad_layout(35)
-  expect decode("{sample_hex}:8, 8") fails :bad_layout(35)
-  expect decode("{sample_hex}:8,") fails :bad_layout(35)
-  expect decode("{sample_hex}:24,24,48;32") fails :bad_layout(41)
-  expect decode("{sample_hex}:{"1,".repeat(128)}") fails :bad_layout(289)
-  expect decode("{sample_hex}:{"0".repeat(70_000)}8;") fails :bad_layout(70_034)
+  expect decode("{hex}:,8") fails :bad_layout(33)
+  expect decode("{hex}:-8") fails :bad_layout(33)
+  expect decode("{hex}:8;8") fails :bad_layout(34)
+  expect decode("{hex}:8\n") fails :bad_layout(34)
+  expect decode("{hex}:8,,8") fails :bad_layout(35)
+  expect decode("{hex}:8, 8") fails :bad_layout(35)
+  expect decode("{hex}:8,") fails :bad_layout(35)
+  expect decode("{hex}:24,24,48;32") fails :bad_layout(41)
+  expect decode("{hex}:{"1,".repeat(128)}") fails :bad_layout(289)
+  expect decode("{hex}:{"0".repeat(70_000)}8;") fails :bad_layout(70_034)
 }
 
 test "a lane that's wrong is named before a stray character that follows it" {
-  expect decode("{sample_hex}:48,48,48{each(";32", " ", "\n", ",;")}") fails :too_wide(2)
-  expect decode("{sample_hex}:8,65;") fails :bad_width(1)
-  expect decode("{sample_hex}:8,0,;") fails :bad_width(1)
+  expect decode("{hex}:48,48,48{each(";32", " ", "\n", ",;")}") fails :too_wide(2)
+  expect decode("{hex}:8,65;") fails :bad_width(1)
+  expect decode("{hex}:8,0,;") fails :bad_width(1)
 
   // A zero may be the start of a good width, as in 08, so here it's the x that's wrong.
-  expect decode("{sample_hex}:8,0x10") fails :bad_layout(36)
+  expect decode("{hex}:8,0x10") fails :bad_layout(36)
 }
 
 // A slow reader that splits the list at its commas, and returns the first thing that's wrong.
@@ -91,9 +88,9 @@ test "every short list of widths gets the answer that a slow reader gives" {
     for ending in endings {
       list = start + ending
       if first_problem_by_model(list) is some(problem) {
-        expect decode("{sample_hex}:{list}") fails problem
+        expect decode("{hex}:{list}") fails problem
       } else {
-        expect decode("{sample_hex}:{list}") succeeds
+        expect decode("{hex}:{list}") succeeds
       }
     }
 
@@ -102,9 +99,9 @@ test "every short list of widths gets the answer that a slow reader gives" {
 }
 
 test "widths that don't make a layout are rejected with the first wrong lane" {
-  expect decode("{sample_hex}:8,{each("0", "65", "640", "9".repeat(40))},8") fails :bad_width(1)
-  expect decode("{sample_hex}:48,48,48,0") fails :too_wide(2)
-  expect decode("{sample_hex}:{"1,".repeat(128)}1") fails :too_wide(128)
+  expect decode("{hex}:8,{each("0", "65", "640", "9".repeat(40))},8") fails :bad_width(1)
+  expect decode("{hex}:48,48,48,0") fails :too_wide(2)
+  expect decode("{hex}:{"1,".repeat(128)}1") fails :too_wide(128)
 }
 
 test "the messages name the position" {
@@ -152,7 +149,7 @@ fn expect_redaction(text: Str, picked: [Int], expected: Str) {
 
 test "redaction clears the bits above the last lane, alone or in a report, whatever is picked" {
   ones = "f".repeat(32)
-  expect_redaction("{sample_hex}:24,24,48", [0], "0000000089abcdeffedcba9876000000:24,24,48")
+  expect_redaction("{hex}:24,24,48", [0], "0000000089abcdeffedcba9876000000:24,24,48")
   expect_redaction("{ones}:1,64,62", [], "7fffffffffffffffffffffffffffffff:1,64,62")
   expect_redaction("{ones}:63", [], "00000000000000007fffffffffffffff:63")
   expect_redaction("{ones}:", [], "00000000000000000000000000000000:")
@@ -160,33 +157,33 @@ test "redaction clears the bits above the last lane, alone or in a report, whate
 }
 
 test "a rejected redaction and a write to a lane both keep the bits above the last lane" {
-  var note = decode("{sample_hex}:24,24")
+  var note = decode("{hex}:24,24")
   expect note.redact(LaneMask([2])) fails :no_such_lane(2)
-  expect encode(note) == "{sample_hex}:24,24"
+  expect encode(note) == "{hex}:24,24"
   note.set_lane(0, 1)
   expect encode(note) == "0123456789abcdeffedcba9876000001:24,24"
 }
 
 test "a cut-off note is rejected or redacted, wherever the cut is" {
   mask = LaneMask([2])
-  for size in 1..="{sample_hex}:24,24,".size {
+  for size in 1..="{hex}:24,24,".size {
     expect redact_report("{sample_text}\n{sample_text[..size]}", mask) fails bad
       and bad.line_number == 2
   }
 
-  expect redact_report("{sample_hex}:24,24,48,", mask) fails BadLine {
+  expect redact_report("{hex}:24,24,48,", mask) fails BadLine {
     line_number: 1,
     problem: :bad_layout(42),
   }
 
-  expect_redaction("{sample_hex}:24,24,4", [2], "00000000000000000000ba9876543210:24,24,4")
-  expect_redaction("{sample_hex}:24,24,48", [2], "00000000000000000000ba9876543210:24,24,48")
-  expect_redaction("{sample_hex}:24,24,48,3", [2], "00000007000000000000ba9876543210:24,24,48,3")
+  expect_redaction("{hex}:24,24,4", [2], "00000000000000000000ba9876543210:24,24,4")
+  expect_redaction("{hex}:24,24,48", [2], "00000000000000000000ba9876543210:24,24,48")
+  expect_redaction("{hex}:24,24,48,3", [2], "00000007000000000000ba9876543210:24,24,48,3")
   expect_redaction(sample_text, [2], "01234567000000000000ba9876543210:24,24,48,32")
 }
 
 test "a report that stops inside the picked lane's width shares none of that lane" {
-  expect redact_report("{sample_text}\n{sample_hex}:24,24,4", LaneMask([2])) == """
+  expect redact_report("{sample_text}\n{hex}:24,24,4", LaneMask([2])) == """
     01234567000000000000ba9876543210:24,24,48,32
     00000000000000000000ba9876543210:24,24,4
 
@@ -194,7 +191,7 @@ test "a report that stops inside the picked lane's width shares none of that lan
 }
 
 test "a note that was cut from 64,64 to 6 shares none of lane 0" {
-  var note = decode("{sample_hex}:6")
+  var note = decode("{hex}:6")
   note.redact(LaneMask([0]))
   expect encode(note) == "00000000000000000000000000000000:6"
 }
@@ -238,7 +235,7 @@ test "a report is rejected at its first line that can't be redacted" {
     problem: :bad_hex(0),
   }
 
-  expect redact_report("{sample_text}\n{sample_hex}:64,64\n", mask) fails BadLine {
+  expect redact_report("{sample_text}\n{hex}:64,64\n", mask) fails BadLine {
     line_number: 2,
     problem: :no_such_lane(2),
   }
@@ -250,7 +247,7 @@ test "a report is rejected at its first line that can't be redacted" {
 test "a line far into a report is rejected with its own number and problem" {
   pairs = each(2, 5, 128, 33_000)
   before = "{sample_text}\r\n\n".repeat(pairs)
-  expect redact_report("{before}{sample_hex}:24,24,48;32\n?", LaneMask([2])) fails bad
+  expect redact_report("{before}{hex}:24,24,48;32\n?", LaneMask([2])) fails bad
     and bad == BadLine { line_number: 2 * pairs + 1, problem: :bad_layout(41) }
 }
 

@@ -1,16 +1,6 @@
-import vecnote { LaneMask, Plan, WithheldLine, WithheldReason, redact_crash_report }
-
-const hex = "0123456789abcdeffedcba9876543210"
-
-fn sample_plan() -> Plan {
-  Plan([("v1", LaneMask([2])), ("v12", LaneMask([1, 0])), ("acc", LaneMask([]))])
-}
-
-fn expect_shared(report: Str, text: Str, withheld: [(Int, WithheldReason)] = []) {
-  shared = redact_crash_report(report, sample_plan())
-  expect shared.text == text
-  expect shared.withheld.map(line => (line.line_number, line.reason)) == withheld
-}
+import vecnote { Plan }
+import ../samples { hex }
+import ./crash_helpers { expect_shared, redact }
 
 test "text is copied, and each register is redacted with its own mask and marked" {
   report = """
@@ -112,13 +102,15 @@ test "spaces and tabs are copied before a note, and dropped at the end of its li
 }
 
 test "an empty plan withholds every register" {
-  shared = redact_crash_report("v1 = {hex}:24,24,48,32\n", Plan([]))
-  expect shared.text == "[withheld]\n"
-  expect shared.withheld == [WithheldLine { line_number: 1, reason: :may_hold_register }]
+  expect_shared("v1 = {hex}:24,24,48,32\n", "[withheld]\n", [(1, :may_hold_register)], Plan([]))
 }
 
 test "a withheld line prints its number and its reason" {
-  shared = redact_crash_report("v1 = {hex}:64,64\n\nv2 = 01", sample_plan())
-  expect shared.withheld.map(line => "{line}")
+  expect redact("v1 = {hex}:64,64\n\nv2 = 01").withheld.map(line => "{line}")
     == ["line 1: the layout has no lane 2", "line 3: the text may hold a register"]
+  expect redact("v1 = 012\nacc = {hex}:24,\nacc = {hex}:24").withheld.map(line => "{line}") == [
+    "line 1: malformed hex at position 3: expected 32 hex digits and a colon",
+    "line 2: malformed layout at position 36: expected widths such as 24,48",
+    "line 3: the note may be cut short",
+  ]
 }

@@ -2,16 +2,8 @@
 
 import u128 { U128 }
 import vecnote { LaneMask, Plan, RedactedCrashReport, WithheldLine, WithheldReason }
-import ../samples { Width, is_set, widths_that_fit }
-
-const hex = "0123456789abcdeffedcba9876543210"
-const split = "0123456789abcdef_fedcba9876543210"
-const planned: List<(Text, List<Int>)> = [("v1", [2]), ("v12", [1, 0]), ("acc", [])]
-
-fn redact(report: Str) -> RedactedCrashReport {
-  plan = Plan(planned.map(entry => (entry.0[..], LaneMask(entry.1))))
-  vecnote.redact_crash_report(report, plan)
-}
+import ../samples { Width, hex, is_set, planned, split_hex, widths_that_fit }
+import ./crash_helpers { redact }
 
 fn mark_by_model(lanes: [Int]) -> Text {
   if lanes.is_empty() { "" } else { " blanked {lanes.map(lane => "{lane}").join(",")}" }
@@ -93,12 +85,12 @@ const signs: List<Text> = ["=", " = ", "\t=  ", " ", "==", ""]
 const values: List<Text> = [hex, hex, hex.upper_ascii(), hex[..16], hex[..17], ""]
 
 const split_values: List<Text> = [
-  split,
-  split.upper_ascii(),
-  split[1..],
-  split[..32],
-  split[..17],
-  split.replace("_", "__"),
+  split_hex,
+  split_hex.upper_ascii(),
+  split_hex[1..],
+  split_hex[..32],
+  split_hex[..17],
+  split_hex.replace("_", "__"),
 ]
 
 const layouts: List<Text> = [":24,24,48,32", ":8,08,8", ":64,64", ":48,48,48", ":", ""]
@@ -253,7 +245,7 @@ test "a line that's wrapped or has lost its start shares no secret above the las
 }
 
 test "text that holds a note is withheld, whichever character is lost, changed or added" {
-  note = "{each(hex, split)}:{each("8", "24,24,48,32")}"
+  note = "{each(hex, split_hex)}:{each("8", "24,24,48,32")}"
   for at in 0..=note.size {
     for added in ["", "0", "f", "_", ":", ",", "x", " ", "=", "\r", "é"] {
       for rest in [note[at..], note[min(at + 1, note.size)..]] {

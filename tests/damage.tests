@@ -1,22 +1,16 @@
 // A crash report that was damaged on its way here mustn't give away a register.
 
 import vecnote { LaneMask, Plan }
-
-const hex = "0123456789abcdeffedcba9876543210"
-
-fn expect_shared(report: Str, text: Str, listed: [Text] = []) {
-  plan = Plan([("v1", LaneMask([2])), ("acc", LaneMask([]))])
-  shared = vecnote.redact_crash_report(report, plan)
-  expect shared.text == text
-  expect shared.withheld.map(line => "{line}") == listed
-}
-
-fn as_text(line_number: Int) -> Text { "line {line_number}: the text may hold a register" }
+import ../samples { hex }
+import ./crash_helpers { expect_shared }
 
 test "text that has a zero byte is withheld" {
   wide = "v1 = {hex}:24,24,48,32\n".char_list().map(char => "{char}\u{0}").join("")
-  expect_shared(wide, "[withheld]\n[withheld]\n", [as_text(1), as_text(2)])
-  expect_shared("x\u{0}\u{0}\ndone\n", "[withheld]\ndone\n", [as_text(1)])
+  expect_shared(wide, "[withheld]\n[withheld]\n", [
+    (1, :may_hold_register),
+    (2, :may_hold_register),
+  ])
+  expect_shared("x\u{0}\u{0}\ndone\n", "[withheld]\ndone\n", [(1, :may_hold_register)])
 }
 
 test "a run of hex goes on through underscores, and only its digits count" {
@@ -27,11 +21,11 @@ test "a run of hex goes on through underscores, and only its digits count" {
     "v2 = 0123456789abcdef__fedcba9876543210",
     "ffffffff8000abcd_entry",
   )
-  expect_shared("{line}\n", "[withheld]\n", [as_text(1)])
+  expect_shared("{line}\n", "[withheld]\n", [(1, :may_hold_register)])
 }
 
 test "a last line with no ending is withheld if it ends in a run, even after an underscore" {
-  expect_shared("pc = abcd_", "[withheld]\n", [as_text(1)])
+  expect_shared("pc = abcd_", "[withheld]\n", [(1, :may_hold_register)])
   expect_shared("pc = abcd_\n", "pc = abcd_\n")
   expect_shared("pc = __", "pc = __\n")
 }
@@ -42,8 +36,8 @@ test "both parts of a register line that's wrapped in its hex are withheld" {
     ("v1 = 0123456789abcdef\nfedcba9876543210:24,24,48,32\n", 16),
   )
   expect_shared(report, "v1 = [withheld]\n[withheld]\n", [
-    "line 1: malformed hex at position {position}: expected 32 hex digits and a colon",
-    as_text(2),
+    (1, :bad_note(:bad_hex(position))),
+    (2, :may_hold_register),
   ])
 }
 
@@ -56,14 +50,13 @@ test "text is withheld if it has over 4 hex digits, a colon and a decimal digit"
     "v2 = 0123456789abcdexfedcba9876543210:24,24,48,32",
     "v2 = 0123456789abcdef fedcba9876543210:64,64",
   )
-  expect_shared("{line}\n", "[withheld]\n", [as_text(1)])
+  expect_shared("{line}\n", "[withheld]\n", [(1, :may_hold_register)])
 }
 
 test "a line that loses the start of its name is read as another register's, if the plan has one" {
   plan = Plan([("vacc", LaneMask([0])), ("acc", LaneMask([]))])
-  shared = vecnote.redact_crash_report("v\nacc = {hex}:64,64\n", plan)
-  expect shared.text == "v\nacc = {hex}:64,64\n"
-  expect shared.withheld == []
+  report = "v\nacc = {hex}:64,64\n"
+  expect_shared(report, report, [], plan)
 }
 
 test "times, addresses and hex that's too short to tell from them are copied" {
@@ -82,9 +75,12 @@ test "times, addresses and hex that's too short to tell from them are copied" {
 }
 
 test "a last line with no ending is withheld if its widths don't fill the register" {
-  listed: List<Text> = ["line 1: the note may be cut short"]
-  expect_shared("v1 = {hex}:24,24,48,{each("3", "31")}", "v1 = [withheld]\n", listed)
-  expect_shared("acc = {hex}:{each("", "24,24 blanked 0", "24,24 ")}", "acc = [withheld]\n", listed)
+  expect_shared("v1 = {hex}:24,24,48,{each("3", "31")}", "v1 = [withheld]\n", [
+    (1, :may_be_cut_short),
+  ])
+  expect_shared("acc = {hex}:{each("", "24,24 blanked 0", "24,24 ")}", "acc = [withheld]\n", [
+    (1, :may_be_cut_short),
+  ])
 }
 
 test "a last line with no ending keeps its answer if its widths are full, or its note is bad" {
@@ -92,10 +88,8 @@ test "a last line with no ending keeps its answer if its widths are full, or its
     "v1 = {hex}:24,24,48,32",
     "v1 = 01234567000000000000ba9876543210:24,24,48,32 blanked 2\n",
   )
-  expect_shared("v1 = {hex}:24,2", "v1 = [withheld]\n", ["line 1: the layout has no lane 2"])
-  expect_shared("acc = {hex}:24,", "acc = [withheld]\n", [
-    "line 1: malformed layout at position 36: expected widths such as 24,48",
-  ])
+  expect_shared("v1 = {hex}:24,2", "v1 = [withheld]\n", [(1, :bad_note(:no_such_lane(2)))])
+  expect_shared("acc = {hex}:24,", "acc = [withheld]\n", [(1, :bad_note(:bad_layout(36)))])
 }
 
 test "widths that don't fill the register are shared from a line that's ended, or a plain report" {

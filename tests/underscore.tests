@@ -2,17 +2,15 @@
 
 import u128 { U128 }
 import vecnote { LaneMask, Plan, Problem, decode, encode, redact_crash_report, redact_report }
-import ../samples { Width, widths_that_fit }
-
-const hex = "0123456789abcdeffedcba9876543210"
-const split = "0123456789abcdef_fedcba9876543210"
+import ../samples { Width, hex, split_hex, widths_that_fit }
+import ./crash_helpers { expect_shared }
 
 test "a note with the underscore has the same lanes, and is written without it" {
-  note = decode("{each(split, split.upper_ascii())}:24,24,48,32")
+  note = decode("{each(split_hex, split_hex.upper_ascii())}:24,24,48,32")
   expect note.lanes() == [0x54_3210, 0xba_9876, 0x89ab_cdef_fedc, 0x0123_4567]
   expect encode(note) == "{hex}:24,24,48,32"
-  expect decode("{split}:").lanes() == []
-  expect encode(decode("{split}:")) == "{hex}:"
+  expect decode("{split_hex}:").lanes() == []
+  expect encode(decode("{split_hex}:")) == "{hex}:"
 }
 
 test "any note is the same with the underscore" (register: U128, drawn: List<Width>) {
@@ -22,22 +20,21 @@ test "any note is the same with the underscore" (register: U128, drawn: List<Wid
 }
 
 test "a plain report may mix the two forms" {
-  expect redact_report("{split}:24,24,48,32\n{hex}:24,24,48,32\n", LaneMask([2]))
+  expect redact_report("{split_hex}:24,24,48,32\n{hex}:24,24,48,32\n", LaneMask([2]))
     == "01234567000000000000ba9876543210:24,24,48,32\n".repeat(2)
 }
 
 test "a register line may have the underscore" {
-  plan = Plan([("v1", LaneMask([2]))])
-  shared = redact_crash_report("v1 = {split}:24,24,48,32 blanked 0\n", plan)
-  expect shared.text == "v1 = 01234567000000000000ba9876000000:24,24,48,32 blanked 0,2\n"
-  expect shared.withheld == []
+  expect_shared(
+    "v1 = {split_hex}:24,24,48,32 blanked 0\n",
+    "v1 = 01234567000000000000ba9876000000:24,24,48,32 blanked 0,2\n",
+  )
 }
 
 test "a withheld register line's position counts the underscore" {
-  shared = redact_crash_report("v1 = 0123456789abcdef_fedcbx\n", Plan([("v1", LaneMask([2]))]))
-  expect shared.text == "v1 = [withheld]\n"
-  expect shared.withheld.map(line => (line.line_number, line.reason))
-    == [(1, :bad_note(:bad_hex(22)))]
+  expect_shared("v1 = 0123456789abcdef_fedcbx\n", "v1 = [withheld]\n", [
+    (1, :bad_note(:bad_hex(22))),
+  ])
 }
 
 test "an underscore anywhere else in the hex, or a second one, is rejected with its position" {
@@ -46,7 +43,7 @@ test "an underscore anywhere else in the hex, or a second one, is rejected with 
   expect decode("0123456789abcdeff_edcba9876543210:64") fails :bad_hex(17)
   expect decode("{hex}_:64") fails :bad_hex(32)
 
-  digits = each(hex, split)
+  digits = each(hex, split_hex)
   for at in 0..=digits.size {
     if at != 16 {
       expect decode("{digits[..at]}_{digits[at..]}:64") fails Problem.bad_hex(at)
@@ -56,15 +53,15 @@ test "an underscore anywhere else in the hex, or a second one, is rejected with 
 
 test "too few digits, no colon or too many digits are counted with the underscore" {
   expect decode("0123456789abcdef_fedcba987654321:64") fails :bad_hex(32)
-  expect decode("{split}0:64") fails :bad_hex(33)
-  for size in 0..=33 { expect decode(split[..size]) fails Problem.bad_hex(size) }
+  expect decode("{split_hex}0:64") fails :bad_hex(33)
+  for size in 0..=33 { expect decode(split_hex[..size]) fails Problem.bad_hex(size) }
 }
 
 test "every byte that isn't a hex digit is rejected with its position, on either side" {
   for at in 0..33 {
     if at == 16 { continue }
     for byte in 0..256 {
-      var text = concat([split, ":64"])
+      var text = concat([split_hex, ":64"])
       text[at] = u8(byte)
       if "0123456789abcdefABCDEF".bytes.has(u8(byte)) {
         expect encode(decode(text)).bytes == text.lower_ascii().replace("_", "")
@@ -76,21 +73,19 @@ test "every byte that isn't a hex digit is rejected with its position, on either
 }
 
 test "the widths start at position 34, and have no underscores of their own" {
-  expect decode("{split}:64;64") fails :bad_layout(36)
+  expect decode("{split_hex}:64;64") fails :bad_layout(36)
   expect decode("{hex}:64;64") fails :bad_layout(35)
-  expect decode("{split}:48,48,48") fails :too_wide(2)
-  expect decode("{split}:_64") fails :bad_layout(34)
-  expect decode("{split}:6_4") fails :bad_layout(35)
-  expect decode("{split}:64,") fails :bad_layout(37)
+  expect decode("{split_hex}:48,48,48") fails :too_wide(2)
+  expect decode("{split_hex}:_64") fails :bad_layout(34)
+  expect decode("{split_hex}:6_4") fails :bad_layout(35)
+  expect decode("{split_hex}:64,") fails :bad_layout(37)
 }
 
 test "text that has a note with the underscore is withheld, wherever the note is cut" {
   start = each("", "v2 = ", "saved v1 = ", "reg_", "{hex[..16]}_")
-  report = "{start}{each(split, split.upper_ascii())}:64,64 here\r\n"
+  report = "{start}{each(split_hex, split_hex.upper_ascii())}:64,64 here\r\n"
   for size in start.size + 1..=report.size {
-    shared = redact_crash_report(report[..size], Plan([("v1", LaneMask([2]))]))
-    expect shared.text == "[withheld]\n"
-    expect shared.withheld.map(line => (line.line_number, line.reason)) == [(1, :may_hold_register)]
+    expect_shared(report[..size], "[withheld]\n", [(1, :may_hold_register)])
   }
 }
 
@@ -112,15 +107,13 @@ test "underscores after any of its hex digits never change whether text is withh
 test "text with underscores is withheld if a run has over 16 digits, or may have been cut" {
   report = each(
     "in ffffffff8000abcd_entry\n",
-    "{split[1..]}\n",
-    "{split[..32]}\n",
-    "{split.replace("_", "__")}\n",
+    "{split_hex[1..]}\n",
+    "{split_hex[..32]}\n",
+    "{split_hex.replace("_", "__")}\n",
     "in fffffff8000abcd_",
     "in ffffffff8000abcd__",
   )
-  shared = redact_crash_report(report, Plan([]))
-  expect shared.text == "[withheld]\n"
-  expect shared.withheld.map(line => (line.line_number, line.reason)) == [(1, :may_hold_register)]
+  expect_shared(report, "[withheld]\n", [(1, :may_hold_register)], Plan([]))
 }
 
 test "other text with underscores is copied" {
@@ -128,12 +121,10 @@ test "other text with underscores is copied" {
     at 0xffff_ffff_8000_abcd
     at 0xffffffff_8000abcd
     in ffffffff8000abcd_
-    {split.replace("_", "_ ")}
-    {split.replace("_", " _")}
-    {split.replace("_", " ")}
+    {split_hex.replace("_", "_ ")}
+    {split_hex.replace("_", " _")}
+    {split_hex.replace("_", " ")}
     in {each("trap_", "ffffffff8000abcd.")}
     """
-  shared = redact_crash_report(report, Plan([]))
-  expect shared.text == "{report}\n"
-  expect shared.withheld == []
+  expect_shared(report, "{report}\n", [], Plan([]))
 }
