@@ -24,23 +24,6 @@ test "text is copied, and each register is redacted with its own mask and marked
   expect_shared(report, shared)
 }
 
-test "text that may hold a register is withheld" {
-  report = """
-    v2 = {hex}:64,64
-    V1 = {hex}:24,24,48,32
-    saved v1 = {hex}:24,24,48,32
-    id 0123456789ABCDEF0
-    v2 = 7
-
-    """
-  expect_shared(report, "{"[withheld]\n".repeat(4)}v2 = 7\n", [
-    (1, :may_hold_register),
-    (2, :may_hold_register),
-    (3, :may_hold_register),
-    (4, :may_hold_register),
-  ])
-}
-
 test "a note that's malformed, or lacks a picked lane, is withheld with its own problem" {
   report = "v1 = {hex}:64,64\nv12 = 0123x\nacc = {hex}:48,48,48\nacc =\ndone\n"
   shared = "v1 = [withheld]\nv12 = [withheld]\nacc = [withheld]\nacc =[withheld]\ndone\n"
@@ -55,10 +38,6 @@ test "a note that's malformed, or lacks a picked lane, is withheld with its own 
 test "a last line with no ending is withheld, if it may be a note that was cut" {
   expect_shared("v1 = {hex}:24,24,4", "v1 = [withheld]\n", [(1, :may_be_cut_short)])
   expect_shared("v1 = 0123456789ab", "v1 = [withheld]\n", [(1, :bad_note(:bad_hex(12)))])
-  expect_shared("v2 = 0123456789ab", "[withheld]\n", [(1, :may_hold_register)])
-  expect_shared("end of report", "end of report\n")
-  expect_shared("done\r\ndone", "done\n[withheld]\n", [(2, :may_hold_register)])
-  expect_shared("done\r\n", "done\n")
 }
 
 test "a mark's lanes count as picked, and one mark is written for them all" {

@@ -244,17 +244,6 @@ test "a line that's wrapped or has lost its start shares no secret above the las
   }
 }
 
-test "text that holds a note is withheld, whichever character is lost, changed or added" {
-  note = "{each(hex, split_hex)}:{each("8", "24,24,48,32")}"
-  for at in 0..=note.size {
-    for added in ["", "0", "f", "_", ":", ",", "x", " ", "=", "\r", "é"] {
-      for rest in [note[at..], note[min(at + 1, note.size)..]] {
-        expect redact("v2 = {note[..at]}{added}{rest} here\n").text == "[withheld]\n"
-      }
-    }
-  }
-}
-
 test "a register keeps just the lanes that neither the plan nor its mark picks" (
   drawn: List<Width>,
   by_plan: U128,

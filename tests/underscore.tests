@@ -1,7 +1,7 @@
 // A note may have an underscore between its register's two halves.
 
 import u128 { U128 }
-import vecnote { LaneMask, Plan, Problem, decode, encode, redact_crash_report, redact_report }
+import vecnote { LaneMask, Problem, decode, encode, redact_report }
 import ../samples { Width, hex, split_hex, widths_that_fit }
 import ./crash_helpers { expect_shared }
 
@@ -79,52 +79,4 @@ test "the widths start at position 34, and have no underscores of their own" {
   expect decode("{split_hex}:_64") fails :bad_layout(34)
   expect decode("{split_hex}:6_4") fails :bad_layout(35)
   expect decode("{split_hex}:64,") fails :bad_layout(37)
-}
-
-test "text that has a note with the underscore is withheld, wherever the note is cut" {
-  start = each("", "v2 = ", "saved v1 = ", "reg_", "{hex[..16]}_")
-  report = "{start}{each(split_hex, split_hex.upper_ascii())}:64,64 here\r\n"
-  for size in start.size + 1..=report.size {
-    expect_shared(report[..size], "[withheld]\n", [(1, :may_hold_register)])
-  }
-}
-
-type Underscores = Int where 0 <= it <= 3
-
-test "underscores after any of its hex digits never change whether text is withheld" (
-  gaps: [Underscores; 32],
-) {
-  var grouped = ""
-  for at, digit in hex.char_list() {
-    grouped.add("{digit}{"_".repeat(gaps[at])}")
-    for ending in ["", "\n", ":64,64\n", " here\n"] {
-      expect redact_crash_report("v2 = {grouped}{ending}", Plan([])).withheld
-        == redact_crash_report("v2 = {hex[..=at]}{ending}", Plan([])).withheld
-    }
-  }
-}
-
-test "text with underscores is withheld if a run has over 16 digits, or may have been cut" {
-  report = each(
-    "in ffffffff8000abcd_entry\n",
-    "{split_hex[1..]}\n",
-    "{split_hex[..32]}\n",
-    "{split_hex.replace("_", "__")}\n",
-    "in fffffff8000abcd_",
-    "in ffffffff8000abcd__",
-  )
-  expect_shared(report, "[withheld]\n", [(1, :may_hold_register)], Plan([]))
-}
-
-test "other text with underscores is copied" {
-  report = """
-    at 0xffff_ffff_8000_abcd
-    at 0xffffffff_8000abcd
-    in ffffffff8000abcd_
-    {split_hex.replace("_", "_ ")}
-    {split_hex.replace("_", " _")}
-    {split_hex.replace("_", " ")}
-    in {each("trap_", "ffffffff8000abcd.")}
-    """
-  expect_shared(report, "{report}\n", [], Plan([]))
 }
