@@ -1,4 +1,4 @@
-import ./samples { is_set }
+import ./drawing { is_set }
 
 fn mark_of(mask: LaneMask) -> Text {
   var mark = ""

@@ -1,4 +1,5 @@
-import ./samples { Width, is_set, sample_note, widths_that_fit }
+import ./drawing { Width, is_set, widths_that_fit }
+import ./samples { sample_note }
 
 test "the lanes of a register, worked by hand" {
   note = sample_note()

@@ -22,18 +22,3 @@ pub const sample_text = "{hex}:24,24,48,32"
 pub const planned: List<(Text, List<Int>)> = [("v1", [2]), ("v12", [1, 0]), ("acc", [])]
 
 pub fn sample_plan() -> Plan { Plan(planned.map(entry => (entry.0[..], LaneMask(entry.1)))) }
-
-pub type Width = Int where 1 <= it <= 64
-
-// The widths that fit in a register, leaving out each one that would run past its end.
-pub fn widths_that_fit(widths: [Width]) -> List<Int> {
-  var kept = List<Int>()
-  for width in widths {
-    if kept.sum() + width <= 128 { kept.push(width) }
-  }
-
-  kept
-}
-
-// Reads one bit from the register's bytes, so that the tests' models use none of the lane code.
-pub fn is_set(register: U128, k: Int) -> Bool { (register.le_bytes()[k / 8] >> (k % 8)) & 1 == 1 }

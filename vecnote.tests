@@ -1,4 +1,5 @@
-import ./samples { Width, hex, is_set, sample_note, sample_text, widths_that_fit }
+import ./drawing { Width, is_set, widths_that_fit }
+import ./samples { hex, sample_note, sample_text }
 
 test "the format, worked by hand" { expect encode(sample_note()) == sample_text }
 

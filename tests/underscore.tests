@@ -2,7 +2,8 @@
 
 import u128 { U128 }
 import vecnote { LaneMask, Problem, decode, encode, redact_report }
-import ../samples { Width, hex, split_hex, widths_that_fit }
+import ../drawing { Width, widths_that_fit }
+import ../samples { hex, split_hex }
 import ./crash_helpers { expect_shared }
 
 test "a note with the underscore has the same lanes, and is written without it" {
