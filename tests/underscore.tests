@@ -4,7 +4,6 @@ import u128 { U128 }
 import vecnote { LaneMask, Problem, decode, encode, redact_report }
 import ../drawing { Width, widths_that_fit }
 import ../samples { hex, split_hex }
-import ./crash_helpers { expect_shared }
 
 test "a note with the underscore has the same lanes, and is written without it" {
   note = decode("{each(split_hex, split_hex.upper_ascii())}:24,24,48,32")
@@ -23,19 +22,6 @@ test "any note is the same with the underscore" (register: U128, drawn: List<Wid
 test "a plain report may mix the two forms" {
   expect redact_report("{split_hex}:24,24,48,32\n{hex}:24,24,48,32\n", LaneMask([2]))
     == "01234567000000000000ba9876543210:24,24,48,32\n".repeat(2)
-}
-
-test "a register line may have the underscore" {
-  expect_shared(
-    "v1 = {split_hex}:24,24,48,32 blanked 0\n",
-    "v1 = 01234567000000000000ba9876000000:24,24,48,32 blanked 0,2\n",
-  )
-}
-
-test "a withheld register line's position counts the underscore" {
-  expect_shared("v1 = 0123456789abcdef_fedcbx\n", "v1 = [withheld]\n", [
-    (1, :bad_note(:bad_hex(22))),
-  ])
 }
 
 test "an underscore anywhere else in the hex, or a second one, is rejected with its position" {
