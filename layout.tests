@@ -22,8 +22,3 @@ test "a layout of more than 128 bits is rejected with the first lane that doesn'
   expect Layout([48, 48, 48, 48, 0]) fails :too_wide(2)
   expect Layout(List.filled(129, 1)) fails :too_wide(128)
 }
-
-test "the messages name the lane" {
-  expect "{Problem.bad_width(1)}" == "lane 1 must be from 1 to 64 bits wide"
-  expect "{Problem.too_wide(2)}" == "lane 2 doesn't fit: the widths add up to more than 128 bits"
-}

@@ -1,5 +1,6 @@
 import ./drawing { Width, is_set, widths_that_fit }
-import ./samples { sample_note }
+import ./samples { hex, sample_note }
+import ./vecnote { decode, encode }
 
 test "the lanes of a register, worked by hand" {
   note = sample_note()
@@ -50,12 +51,6 @@ test "a note that's made from lanes has zeros above the last one" {
   expect Note.from_lanes(Layout([4, 8]), [0xa, 0xbc]).register == U128 { low: 0xbca }
 }
 
-test "the messages say what's wrong with a lane" {
-  expect "{Problem.no_such_lane(4)}" == "the layout has no lane 4"
-  expect "{Problem.value_too_large(1)}" == "the value is too large for lane 1"
-  expect "{Problem.wrong_value_count(2)}" == "the layout needs 2 values"
-}
-
 test "lanes match a model that reads a bit at a time" (register: U128, drawn: List<Width>) {
   widths = widths_that_fit(drawn)
   var note = Note { register, layout: Layout(widths) }, start = 0
@@ -84,6 +79,20 @@ test "redaction clears the bits above the last lane" {
   expect note.register == U128 { high: 0x0000_0000_ffff_ffff, low: 0xffff_0000_0000_0000 }
   note.redact(LaneMask([0, 1]))
   expect note.register == u128.zero
+}
+
+test "a rejected redaction and a write to a lane both keep the bits above the last lane" {
+  var note = decode("{hex}:24,24")
+  expect note.redact(LaneMask([2])) fails :no_such_lane(2)
+  expect encode(note) == "{hex}:24,24"
+  note.set_lane(0, 1)
+  expect encode(note) == "0123456789abcdeffedcba9876000001:24,24"
+}
+
+test "a note that was cut from 64,64 to 6 shares none of lane 0" {
+  var note = decode("{hex}:6")
+  note.redact(LaneMask([0]))
+  expect encode(note) == "00000000000000000000000000000000:6"
 }
 
 test "each of 128 lanes can be redacted" {

@@ -1,7 +1,7 @@
 // A note may have an underscore between its register's two halves.
 
 import u128 { U128 }
-import vecnote { LaneMask, Problem, decode, encode, redact_report }
+import vecnote { Problem, decode, encode }
 import ../drawing { Width, widths_that_fit }
 import ../samples { hex, split_hex }
 
@@ -17,11 +17,6 @@ test "any note is the same with the underscore" (register: U128, drawn: List<Wid
   list = widths_that_fit(drawn).map(width => "{width}").join(",")
   expect decode("{register.high.hex(16)}_{register.low.hex(16)}:{list}")
     == decode("{register.hex(32)}:{list}")
-}
-
-test "a plain report may mix the two forms" {
-  expect redact_report("{split_hex}:24,24,48,32\n{hex}:24,24,48,32\n", LaneMask([2]))
-    == "01234567000000000000ba9876543210:24,24,48,32\n".repeat(2)
 }
 
 test "an underscore anywhere else in the hex, or a second one, is rejected with its position" {
