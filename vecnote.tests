@@ -1,7 +1,7 @@
 // Writing a note as text, and reading it back.
 
-import ./drawing { Width, widths_that_fit }
-import ./samples { hex, sample_note, sample_text }
+import ./drawing { Width, hex_of, widths_that_fit }
+import ./samples { hex, sample_note, sample_text, split_hex }
 
 test "the format, worked by hand" { expect encode(sample_note()) == sample_text }
 
@@ -16,13 +16,28 @@ test "upper-case hex, leading zeros in a width, and an empty layout are accepted
   expect decode("{hex}:").layout == Layout([])
 }
 
+test "a note with the underscore has the same lanes, and is written without it" {
+  note = decode("{each(split_hex, split_hex.upper_ascii())}:24,24,48,32")
+  expect note.lanes() == [0x54_3210, 0xba_9876, 0x89ab_cdef_fedc, 0x0123_4567]
+  expect encode(note) == "{hex}:24,24,48,32"
+  expect decode("{split_hex}:").lanes() == []
+  expect encode(decode("{split_hex}:")) == "{hex}:"
+}
+
+test "any note is the same with the underscore" (register: U128, drawn: List<Width>) {
+  list = widths_that_fit(drawn).map(width => "{width}").join(",")
+  expect decode("{hex_of(register, "_")}:{list}") == decode("{register.hex(32)}:{list}")
+}
+
 test "every byte that isn't a hex digit is rejected with its position" {
-  for at in 0..32 {
+  digits = each(hex, split_hex)
+  for at, digit in digits.bytes {
+    if digit == '_' { continue }
     for byte in 0..256 {
-      var text = copy sample_text.bytes
+      var text = concat([digits, ":24,24,48,32"])
       text[at] = u8(byte)
       if "0123456789abcdefABCDEF".bytes.has(u8(byte)) {
-        expect encode(decode(text)).bytes == text.lower_ascii()
+        expect encode(decode(text)).bytes == text.lower_ascii().replace("_", "")
       } else if at == 16 and byte == '_' {
         // An underscore may be here, but it has taken a digit's place, so the colon comes early.
         expect decode(text) fails :bad_hex(32)
@@ -44,6 +59,26 @@ test "hex that's too short or too long is rejected with its position" {
   expect decode("01é{sample_text}") fails :bad_hex(2)
 }
 
+test "too few digits, no colon or too many digits are counted with the underscore" {
+  expect decode("0123456789abcdef_fedcba987654321:64") fails :bad_hex(32)
+  expect decode("{split_hex}0:64") fails :bad_hex(33)
+  for size in 0..=33 { expect decode(split_hex[..size]) fails Problem.bad_hex(size) }
+}
+
+test "an underscore anywhere else in the hex, or a second one, is rejected with its position" {
+  expect decode("01234567_89abcdeffedcba9876543210:64") fails :bad_hex(8)
+  expect decode("0123456789abcdef__fedcba9876543210:64") fails :bad_hex(17)
+  expect decode("0123456789abcdeff_edcba9876543210:64") fails :bad_hex(17)
+  expect decode("{hex}_:64") fails :bad_hex(32)
+
+  digits = each(hex, split_hex)
+  for at in 0..=digits.size {
+    if at != 16 {
+      expect decode("{digits[..at]}_{digits[at..]}:64") fails Problem.bad_hex(at)
+    }
+  }
+}
+
 test "a malformed list of widths is rejected with its position" {
   expect decode("{hex}:,8") fails :bad_layout(33)
   expect decode("{hex}:-8") fails :bad_layout(33)
@@ -55,6 +90,15 @@ test "a malformed list of widths is rejected with its position" {
   expect decode("{hex}:24,24,48;32") fails :bad_layout(41)
   expect decode("{hex}:{"1,".repeat(128)}") fails :bad_layout(289)
   expect decode("{hex}:{"0".repeat(70_000)}8;") fails :bad_layout(70_034)
+}
+
+test "after an underscore the widths start at position 34, and they have none of their own" {
+  expect decode("{split_hex}:64;64") fails :bad_layout(36)
+  expect decode("{hex}:64;64") fails :bad_layout(35)
+  expect decode("{split_hex}:48,48,48") fails :too_wide(2)
+  expect decode("{split_hex}:_64") fails :bad_layout(34)
+  expect decode("{split_hex}:6_4") fails :bad_layout(35)
+  expect decode("{split_hex}:64,") fails :bad_layout(37)
 }
 
 test "a lane that's wrong is named before a stray character that follows it" {

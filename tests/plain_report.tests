@@ -2,7 +2,7 @@
 
 import u128 { U128 }
 import vecnote { BadLine, LaneMask, Layout, Note, Problem, decode, encode, redact_report }
-import ../drawing { Width, is_set, widths_that_fit }
+import ../drawing { Width, picks_of, widths_that_fit }
 import ../samples { hex, sample_text, split_hex }
 
 // A note is redacted in the same way alone as in a report.
@@ -125,22 +125,16 @@ test "wherever a report is cut, it's rejected or shares no bit of the whole note
   is_padded: Bool,
   is_crlf: Bool,
 ) {
+  picks = picks_of(drawn, choices)
   widths = widths_that_fit(drawn)
-  var picked = List<Int>(), is_secret = List<Bool>()
-  for lane, width in widths {
-    if is_set(choices, lane) { picked.push(lane) }
-    is_secret.grow_by(width, is_set(choices, lane))
-  }
-
   list = widths.map(width => width.zero_pad(if is_padded { 3 } else { 1 })).join(",")
   report = "{"f".repeat(32)}:{list}{if is_crlf { "\r\n" } else { "\n" }}".repeat(2)
-  mask = LaneMask(picked)
+  mask = LaneMask(picks.lanes)
   expect redact_report(report, mask) succeeds
   for size in 0..=report.size {
     shared = redact_report(report[..size], mask) catch _ { continue }
     for line in shared.lines() {
-      register = decode(line).register
-      for k, secret in is_secret { expect not (secret and is_set(register, k)) }
+      expect decode(line).register.bit_and(picks.secret_bits) == u128.zero
     }
   }
 }
