@@ -22,3 +22,13 @@ test "a layout of more than 128 bits is rejected with the first lane that doesn'
   expect Layout([48, 48, 48, 48, 0]) fails :too_wide(2)
   expect Layout(List.filled(129, 1)) fails :too_wide(128)
 }
+
+test "a lane that's rejected leaves the layout as it was, and one that fits can still be added" {
+  var layout = Layout([64, 60])
+  expect layout.add_lane(5) fails :too_wide(2)
+  expect layout.widths() == [64, 60]
+  expect layout.add_lane(0) fails :bad_width(2)
+  expect layout.widths() == [64, 60]
+  layout.add_lane(4)
+  expect layout == Layout([64, 60, 4])
+}

@@ -17,10 +17,23 @@ test "both parts of a register line that's wrapped in its hex are withheld" {
   ])
 }
 
+test "a register line that's wrapped in its widths is redacted by those before the wrap" {
+  expect_shared(
+    "v1 = {hex}:24,24,4\n8,32\n",
+    "v1 = 00000000000000000000ba9876543210:24,24,4 blanked 2\n8,32\n",
+  )
+}
+
 test "a line that loses the start of its name is read as another register's, if the plan has one" {
   plan = Plan([("vacc", LaneMask([0])), ("acc", LaneMask([]))])
   report = "v\nacc = {hex}:64,64\n"
   expect_shared(report, report, [], plan)
+}
+
+test "a line that's read as another register's stays secret, if that one picks its lanes too" {
+  plan = Plan([("vacc", LaneMask([0])), ("acc", LaneMask([0]))])
+  shared = "v\nacc = 0123456789abcdef0000000000000000:64,64 blanked 0\n"
+  expect_shared("v\nacc = {hex}:64,64\n", shared, [], plan)
 }
 
 test "a line that's wrapped or has lost its start shares no secret above the last 4 digits" (

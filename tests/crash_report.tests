@@ -33,6 +33,15 @@ test "line endings, a byte order mark and blank lines are treated as in a plain 
   expect_shared("\n\u{a0}\t\nv1=", "\n\nv1=[withheld]\n", [(3, :bad_note(:bad_hex(0)))])
 }
 
+test "a CR with no LF after it doesn't end a line" {
+  expect_shared("Trap\rv1 = {hex}:24,24,48,32\r", "[withheld]\n", [(1, :may_hold_register)])
+}
+
+test "lines that were already withheld stay as they are, and only a register's is listed again" {
+  report = "v1 = [withheld]\n[withheld]\n"
+  expect_shared(report, report, [(1, :bad_note(:bad_hex(0)))])
+}
+
 test "an empty plan withholds every register" {
   expect_shared("v1 = {hex}:24,24,48,32\n", "[withheld]\n", [(1, :may_hold_register)], Plan([]))
 }

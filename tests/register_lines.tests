@@ -16,6 +16,14 @@ test "spaces and tabs are copied before a note, and dropped at the end of its li
   expect_shared("{space}acc = {hex}:64,64\n", "[withheld]\n", [(1, :may_hold_register)])
 }
 
+test "a name that looks like hex starts a register line, if the plan has it" {
+  name = "abcdef0123456789"
+  report = "{name} = {hex}:64,64\n"
+  shared = "{name} = 0000000000000000fedcba9876543210:64,64 blanked 1\n"
+  expect_shared(report, shared, [], Plan([(name, LaneMask([1]))]))
+  expect_shared(report, "[withheld]\n", [(1, :may_hold_register)], Plan([]))
+}
+
 test "a register line may have the underscore" {
   expect_shared(
     "v1 = {split_hex}:24,24,48,32 blanked 0\n",
@@ -69,6 +77,13 @@ test "anything else after the widths makes the note malformed" {
   ending = each(" blanked 1,0", " ; key", " blanked 01", " blanked 128", " blanked ", "\r")
   expect_shared("acc = {hex}:64,64{ending}\r\n", "acc = [withheld]\n", [
     (1, :bad_note(:bad_layout(38))),
+  ])
+}
+
+test "a second register or zero bytes after a note make it malformed, and don't make the line text" {
+  ending = each(" acc = {hex}:64,64", "\u{0}\u{0}")
+  expect_shared("v1 = {hex}:24,24,48,32{ending}\n", "v1 = [withheld]\n", [
+    (1, :bad_note(:bad_layout(44))),
   ])
 }
 

@@ -110,6 +110,13 @@ test "times, addresses and a tail that's too short to tell from them are copied"
     """)
 }
 
+test "a long address before a line number is withheld, but a host's port and a timestamp aren't" {
+  harmless = "listen 10.0.0.1:8080\n2027-01-07T12:30:45\n"
+  expect_shared("at 0x00401a2c:12 in main\n{harmless}", "[withheld]\n{harmless}", [
+    (1, :may_hold_register),
+  ])
+}
+
 test "a last line with no ending is withheld if it ends in a run, even after an underscore" {
   expect_withheld(
     each("v2 = 0123456789ab", "pc = abcd_", "in fffffff8000abcd_", "in ffffffff8000abcd__")
