@@ -9,7 +9,8 @@
 
 pub module
 
-part crash, decode, encode, report
+part decode, encode, report
+part crash/register_line, crash/report, crash/result, crash/share, crash/text_line, crash/write
 part proofs/crash_cuts, proofs/crash_damage, proofs/crash_secrecy, proofs/cuts, proofs/round_trip
 part proofs/secrecy, proofs/underscore
 

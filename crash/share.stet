@@ -1,0 +1,52 @@
+// Decides what's shared of one line of a crash report.
+
+part of vecnote
+
+// What's shared of a line: the start of it, which is copied, and what stands in for the rest.
+data SharedLine { copied: Str, rest: Replacement }
+type Replacement = nothing | redacted(Note, LaneMask) | withheld(WithheldReason)
+
+fn share_line(line: Str, plan: Plan, may_be_cut: Bool) -> SharedLine {
+  claim if read_register_line(line, plan) is some(register) {
+    result.copied == register.head and is_replaced(register, may_be_cut, result.rest)
+  } else if is_unsafe_text(line, may_be_cut) {
+    result.copied == "" and result.rest is :withheld(:may_hold_register)
+  } else {
+    result.rest is :nothing and result.copied == if line.is_blank() { "" } else { line }
+  }
+
+  if read_register_line(line, plan) is some(register) {
+    note = redact_line(register.note, register.mask) catch problem {
+      return SharedLine { copied: register.head, rest: :withheld(:bad_note(problem)) }
+    }
+
+    // Widths that fill the register can't have been cut. Any others may have been.
+    if may_be_cut and note.layout.total_width() < bits.register_width {
+      return SharedLine { copied: register.head, rest: :withheld(:may_be_cut_short) }
+    }
+
+    return SharedLine { copied: register.head, rest: :redacted(note, register.mask) }
+  }
+
+  if may_hold_register(line, may_be_cut) {
+    return SharedLine { copied: "", rest: :withheld(:may_hold_register) }
+  }
+
+  SharedLine { copied: if line.is_blank() { "" } else { line }, rest: :nothing }
+}
+
+// Whether the note is redacted with the line's mask, or withheld for the problem that it has alone,
+// or because a cut may have taken some of its widths.
+spec fn is_replaced(register: RegisterLine, may_be_cut: Bool, rest: Replacement) -> Bool {
+  if redact_line(register.note, register.mask) returns alone {
+    if may_be_cut and alone.layout.width_list().sum() < 128 {
+      rest is :withheld(:may_be_cut_short)
+    } else {
+      rest is :redacted(note, mask) and note == alone and mask == register.mask
+    }
+  } else {
+    rest is :withheld(:bad_note(problem))
+      and redact_line(register.note, register.mask) fails alone
+      and problem == alone
+  }
+}
