@@ -11,8 +11,16 @@ pub module
 
 part decode, encode, report
 part crash/register_line, crash/report, crash/result, crash/share, crash/text_line, crash/write
+
+// Each proof here is a promise to a user, about how calls compare. The spec functions beside it say
+// what its words mean. A promise about a single call is a claim at the top of that function.
 part proofs/crash_cuts, proofs/crash_damage, proofs/crash_secrecy, proofs/cuts, proofs/round_trip
 part proofs/secrecy, proofs/underscore
+
+// These are only steps toward those promises, and may change as the proofs need. So may the proof
+// functions in layout.stet and mark.stet, which are `pub` just so that other modules can use them.
+part proofs/steps/cut_lines, proofs/steps/cut_notes, proofs/steps/hex_runs, proofs/steps/note_text
+part proofs/steps/register_lines, proofs/steps/secrecy
 
 must be proved
 must not panic

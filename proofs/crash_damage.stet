@@ -1,4 +1,4 @@
-// The proofs that a damaged or wrapped line of a crash report doesn't give away its note.
+// Promises that a damaged or wrapped line of a crash report doesn't give away its note.
 
 part of vecnote
 
@@ -79,52 +79,5 @@ spec fn has_laxer_ending(line: Str, plan: Plan) -> Bool {
   any start in name_start_of(line)..name_end_of(line) {
     plan.mask_for(line[start..name_end_of(line)]) is some(other)
       and any lane in 0..128 { planned.picks(lane) and not other.picks(lane) }
-  }
-}
-
-proof fn tail_is_found(note: [u8], text: [u8], colon: Int) {
-  require has_lanes(note), 5 <= colon < text.size - 1
-  require text[colon - 5..colon + 2] == note[colon_of(note) - 5..colon_of(note) + 2]
-
-  claim is_note_tail(text, colon)
-
-  run_has_its_digits(text, colon - 5, colon, -1)
-}
-
-// If what's left is still a register line, it has only lost spaces or the start of its name.
-proof fn end_has_the_same_note(whole: Str, end: Str, plan: Plan) {
-  require whole.ends_with(end), not has_laxer_ending(whole, plan)
-  require read_register_line(whole, plan) is some(register) and decode(register.note) succeeds
-  require planned_mask(end, plan) is not none
-
-  claim read_register_line(whole, plan) is some(register)
-    and read_register_line(end, plan) is some(left)
-    and planned_mask(whole, plan) is some(planned)
-    and register.head.ends_with(left.head)
-    and left.note == register.note
-    and every lane in 0..128 {
-      if planned.picks(lane) { left.mask.picks(lane) }
-    }
-
-  lost = whole.size - end.size
-  prove whole[lost + sign_of(end)] == '='
-  line_has_one_sign(whole, plan)
-  prove lost + sign_of(end) == sign_of(whole)
-  prove lost + name_end_of(end) == name_end_of(whole)
-  prove name_start_of(whole) <= lost + name_start_of(end)
-}
-
-proof fn line_has_one_sign(line: Str, plan: Plan) {
-  require read_register_line(line, plan) is some(register) and decode(register.note) succeeds
-
-  claim every at in 0..line.size { line[at] != '=' or at == sign_of(line) }
-
-  if read_register_line(line, plan) is some(register) {
-    note_has_no_space_or_sign(register.note)
-    last = line.trim_end_chars(spaces).size
-    rest = line[register.head.size..last]
-    (note, marked) = marks.split_mark(rest)
-    marks.mark_has_no_sign(marked)
-    prove every byte in rest.bytes { byte != '=' }
   }
 }

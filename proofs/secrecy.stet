@@ -1,4 +1,4 @@
-// The proof that a shared report tells nothing of what its picked lanes held.
+// Promises that a shared report tells nothing of what its picked lanes held.
 
 part of vecnote
 
@@ -32,37 +32,4 @@ spec fn lines_differ_only_in(mask: LaneMask, a: Str, b: Str) -> Bool {
         notes.is_picked(first.layout, mask, k)
           or bits.bit(first.register, k) == bits.bit(second.register, k)
       })
-}
-
-spec fn is_shared_alike(mask: LaneMask, a: Str, b: Str) -> Bool {
-  a.is_blank() == b.is_blank()
-    and (redact_line(a, mask) succeeds) == (redact_line(b, mask) succeeds)
-    and shared_line(a, mask) == shared_line(b, mask)
-}
-
-proof fn line_leaves_no_trace(a: Str, b: Str, mask: LaneMask) {
-  require lines_differ_only_in(mask, a, b)
-
-  claim is_shared_alike(mask, a, b)
-
-  if a != b {
-    // Both lines are notes, so neither is shared as a blank line.
-    note_is_not_blank(a)
-    note_is_not_blank(b)
-    if redact_line(a, mask) returns first and redact_line(b, mask) returns second {
-      same_bits_are_equal(first.register, second.register)
-    }
-  }
-}
-
-proof fn note_is_not_blank(line: Str) {
-  require has_hex(line)
-
-  claim not line.is_blank()
-}
-
-proof fn same_bits_are_equal(a: U128, b: U128) {
-  require every k in 0..128 { bits.bit(a, k) == bits.bit(b, k) }
-
-  claim a == b
 }

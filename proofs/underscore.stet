@@ -1,4 +1,4 @@
-// The proof that an underscore between a register's halves doesn't change what a note means.
+// Promises that an underscore between a register's halves doesn't change what a note means.
 
 part of vecnote
 
