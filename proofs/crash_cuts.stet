@@ -2,8 +2,7 @@
 
 part of vecnote
 
-// Wherever a crash report is cut, each line that's shared keeps the secrets of the whole line, and
-// is true to the rest of it.
+// Wherever a crash report is cut, each line that's shared keeps the secrets of the whole line.
 pub proof fn cut_crash_report_shares_no_secret(whole: Str, cut: Str, plan: Plan, index: Int) {
   require whole.starts_with(cut), 0 <= index < cut.lines().size
 
@@ -12,22 +11,34 @@ pub proof fn cut_crash_report_shares_no_secret(whole: Str, cut: Str, plan: Plan,
   claim index < whole.lines().size
   claim copies_no_note(whole.lines()[index], share_line(line, plan, may_be_cut))
   claim shares_no_picked_bit(whole.lines()[index], share_line(line, plan, may_be_cut), plan)
-  claim shows_no_false_lane(whole.lines()[index], share_line(line, plan, may_be_cut), plan)
 
   lines_are_cut(whole, cut, index)
   cut_line_copies_no_note(whole.lines()[index], line, plan, may_be_cut)
   cut_line_shares_no_picked_bit(whole.lines()[index], line, plan, may_be_cut)
+}
+
+// Wherever a crash report is cut, each note that's shared is true to the whole line's note.
+pub proof fn cut_crash_report_shows_no_false_lane(whole: Str, cut: Str, plan: Plan, index: Int) {
+  require whole.starts_with(cut), 0 <= index < cut.lines().size
+
+  spec line = cut.lines()[index]
+  spec may_be_cut = is_unended(index, cut)
+  claim index < whole.lines().size
+  claim shows_no_false_lane(whole.lines()[index], share_line(line, plan, may_be_cut), plan)
+
+  lines_are_cut(whole, cut, index)
   cut_line_shows_no_false_lane(whole.lines()[index], line, plan, may_be_cut)
 }
 
 // Whether what's copied is the start of the whole line, and stops before any note's hex in it.
 spec fn copies_no_note(whole: Str, shared: SharedLine) -> Bool {
-  is_start_of(whole, shared.copied)
+  is_line_prefix(whole, shared.copied)
     and every at in 0..shared.copied.size { not is_note_hex(whole, at) }
 }
 
-// A line that's cut between a CR and its LF keeps the CR.
-spec fn is_start_of(whole: [u8], cut: [u8]) -> Bool { (whole + ['\r']).starts_with(cut) }
+// Whether `cut` is any start of the whole line. One that's cut between a CR and its LF keeps the
+// CR.
+spec fn is_line_prefix(whole: [u8], cut: [u8]) -> Bool { (whole + ['\r']).starts_with(cut) }
 
 // Whether 32 hex digits begin here, with or without an underscore in the middle.
 spec fn is_note_hex(text: [u8], start: Int) -> Bool {

@@ -25,7 +25,7 @@ pub proof fn damaged_note_in_text_is_withheld(
   // Either 17 digits come before the damage, or the last 5 and the widths come after it.
   if at >= 18 {
     prove every i in 0..18 { line[before.size + i] == note[i] }
-    run_has_its_digits(line, before.size, before.size + 18, before.size + 16)
+    run_has_its_digits(line, before.size, before.size + 18)
   } else {
     colon = before.size + added.size - lost + colon_of(note)
     prove line[colon - 5..colon + 2].bytes == note[colon_of(note) - 5..colon_of(note) + 2]

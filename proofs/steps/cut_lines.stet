@@ -2,8 +2,10 @@
 
 part of vecnote
 
-spec fn is_left_of(whole: [u8], cut: [u8], may_be_cut: Bool) -> Bool {
-  is_start_of(whole, cut) and (may_be_cut or cut.size == whole.size)
+// Whether `cut` is the whole line, or is a prefix of it that has no line ending. This says more
+// than is_line_prefix, which also allows a prefix that's followed by a line ending, as in a wrap.
+spec fn is_whole_or_unended_prefix(whole: [u8], cut: [u8], may_be_cut: Bool) -> Bool {
+  is_line_prefix(whole, cut) and (may_be_cut or cut.size == whole.size)
 }
 
 // A cut only changes the last line that's left, and only if that has lost its ending.
@@ -11,7 +13,7 @@ proof fn lines_are_cut(whole: Str, cut: Str, index: Int) {
   require whole.starts_with(cut), 0 <= index < cut.lines().size
 
   claim index < whole.lines().size
-  claim is_left_of(whole.lines()[index], cut.lines()[index], is_unended(index, cut))
+  claim is_whole_or_unended_prefix(whole.lines()[index], cut.lines()[index], is_unended(index, cut))
 
   byte_lines_are_cut(whole, cut, index)
 }
@@ -21,7 +23,7 @@ proof fn byte_lines_are_cut(whole: [u8], cut: [u8], index: Int) {
   decreases index
 
   claim index < whole.line_list().size
-  claim is_left_of(
+  claim is_whole_or_unended_prefix(
     whole.line_list()[index],
     cut.line_list()[index],
     index == cut.line_list().size - 1 and not cut.ends_with("\n"),
@@ -34,7 +36,7 @@ proof fn byte_lines_are_cut(whole: [u8], cut: [u8], index: Int) {
 }
 
 proof fn cut_line_copies_no_note(whole: Str, cut: Str, plan: Plan, may_be_cut: Bool) {
-  require is_left_of(whole, cut, may_be_cut)
+  require is_whole_or_unended_prefix(whole, cut, may_be_cut)
 
   claim copies_no_note(whole, share_line(cut, plan, may_be_cut))
 
@@ -50,19 +52,21 @@ proof fn cut_line_copies_no_note(whole: Str, cut: Str, plan: Plan, may_be_cut: B
 // Text is withheld if it has any of a note's hex: either 18 characters of it are left, or the cut
 // is in them.
 proof fn cut_hex_is_unsafe(whole: [u8], cut: [u8], may_be_cut: Bool, start: Int) {
-  require is_left_of(whole, cut, may_be_cut), is_note_hex(whole, start), start < cut.size
+  require is_whole_or_unended_prefix(whole, cut, may_be_cut),
+    is_note_hex(whole, start),
+    start < cut.size
 
   claim is_unsafe_text(cut, may_be_cut)
 
-  run_has_its_digits(cut, start, min(start + 18, cut.size), start + 16)
+  run_has_its_digits(cut, start, min(start + 18, cut.size))
 }
 
 // A name is too short to hold a note's hex.
 proof fn head_has_no_note(whole: Str, cut: Str, plan: Plan) {
-  require is_start_of(whole, cut)
+  require is_line_prefix(whole, cut)
 
   claim if read_register_line(cut, plan) is some(register) {
-    is_start_of(whole, register.head)
+    is_line_prefix(whole, register.head)
       and every at in 0..register.head.size { not is_note_hex(whole, at) }
   }
 
@@ -73,7 +77,7 @@ proof fn head_has_no_note(whole: Str, cut: Str, plan: Plan) {
 }
 
 proof fn cut_line_shares_no_picked_bit(whole: Str, cut: Str, plan: Plan, may_be_cut: Bool) {
-  require is_start_of(whole, cut)
+  require is_line_prefix(whole, cut)
 
   claim shares_no_picked_bit(whole, share_line(cut, plan, may_be_cut), plan)
 
@@ -86,7 +90,7 @@ proof fn cut_line_shares_no_picked_bit(whole: Str, cut: Str, plan: Plan, may_be_
 }
 
 proof fn cut_line_shows_no_false_lane(whole: Str, cut: Str, plan: Plan, may_be_cut: Bool) {
-  require is_left_of(whole, cut, may_be_cut)
+  require is_whole_or_unended_prefix(whole, cut, may_be_cut)
 
   claim shows_no_false_lane(whole, share_line(cut, plan, may_be_cut), plan)
 
@@ -100,7 +104,7 @@ proof fn cut_line_shows_no_false_lane(whole: Str, cut: Str, plan: Plan, may_be_c
 
 // What's left of a good note has no spaces, so it can't reach into the whole line's mark.
 proof fn cut_note_is_the_start(whole: Str, cut: Str, plan: Plan) {
-  require is_start_of(whole, cut)
+  require is_line_prefix(whole, cut)
 
   claim if read_register_line(cut, plan) is some(left) and decode(left.note) succeeds {
     planned_mask(whole, plan) == planned_mask(cut, plan)
@@ -116,7 +120,7 @@ proof fn cut_note_is_the_start(whole: Str, cut: Str, plan: Plan) {
 }
 
 proof fn cut_register_is_the_same(whole: Str, cut: Str, plan: Plan) {
-  require is_start_of(whole, cut), planned_mask(cut, plan) is not none
+  require is_line_prefix(whole, cut), planned_mask(cut, plan) is not none
 
   claim sign_of(whole) == sign_of(cut) and planned_mask(whole, plan) == planned_mask(cut, plan)
 }

@@ -2,15 +2,19 @@
 
 part of vecnote
 
-// Hex digits are all counted in their run, even if there's an underscore at `gap`.
-proof fn run_has_its_digits(text: [u8], start: Int, end: Int, gap: Int) {
+// Hex digits are all counted in their run, even if there's an underscore after the first 16, where
+// a note may have one.
+proof fn run_has_its_digits(text: [u8], start: Int, end: Int) {
   require 0 <= start <= end <= text.size
-  require every at in start..end { digit_of(text[at]) < 16 or (at == gap and text[at] == '_') }
+  require every at in start..end {
+    digit_of(text[at]) < 16 or (at == start + 16 and text[at] == '_')
+  }
+
   decreases end
 
-  claim run_before(text, end) >= end - start - Int(start <= gap < end and text[gap] == '_')
+  claim run_before(text, end) >= end - start - Int(start + 16 < end and text[start + 16] == '_')
 
-  if start < end { run_has_its_digits(text, start, end - 1, gap) }
+  if start < end { run_has_its_digits(text, start, end - 1) }
 }
 
 // A note's last 5 hex digits, its colon and its first width's first digit make a tail in any text.
@@ -20,5 +24,5 @@ proof fn tail_is_found(note: [u8], text: [u8], colon: Int) {
 
   claim is_note_tail(text, colon)
 
-  run_has_its_digits(text, colon - 5, colon, -1)
+  run_has_its_digits(text, colon - 5, colon)
 }
