@@ -17,9 +17,7 @@ pub proof fn cut_note_shares_no_picked_bit(whole: Str, cut: Str, mask: LaneMask)
   }
 
   if decode(whole) returns original and decode(cut) returns left {
-    prove left.register == original.register
-    start = colon_of(cut) + 1
-    if cut.size > start { widths_are_cut(none, whole[start..], cut[start..]) }
+    only_widths_are_cut(whole, cut)
     cut_lanes_stay_in_place(original.layout, left.layout, mask)
   }
 }

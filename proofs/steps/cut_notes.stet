@@ -9,6 +9,17 @@ spec fn is_cut_from(whole: [Int], cut: [Int]) -> Bool {
     and (cut.size == 0 or cut[cut.size - 1] <= whole[cut.size - 1])
 }
 
+// If what's left of a good note is good too, it has the same register, and the first of its widths.
+proof fn only_widths_are_cut(whole: Str, cut: Str) {
+  require whole.starts_with(cut), decode(whole) succeeds, decode(cut) succeeds
+
+  claim decode(cut).register == decode(whole).register
+  claim is_cut_from(decode(whole).layout.width_list(), decode(cut).layout.width_list())
+
+  start = colon_of(cut) + 1
+  if cut.size > start { widths_are_cut(none, whole[start..], cut[start..]) }
+}
+
 proof fn widths_are_cut(so_far: Int?, whole: [u8], cut: [u8]) {
   require (so_far else 0) >= 0, whole.starts_with(cut)
   decreases cut.size
@@ -47,9 +58,7 @@ proof fn full_note_was_not_cut(whole: Str, cut: Str) {
   }
 
   if decode(whole) returns original and decode(cut) returns left {
-    prove left.register == original.register
-    start = colon_of(cut) + 1
-    if cut.size > start { widths_are_cut(none, whole[start..], cut[start..]) }
+    only_widths_are_cut(whole, cut)
     if left.layout.width_list().sum() >= 128 {
       full_widths_were_not_cut(original.layout.width_list(), left.layout.width_list())
       layouts.same_widths_are_equal(left.layout, original.layout)

@@ -8,6 +8,8 @@ proof fn same_bits_are_equal(a: U128, b: U128) {
   claim a == b
 }
 
+// Two notes that differ only in picked lanes are redacted to the same note, or get the same
+// problem.
 proof fn note_leaves_no_trace(a: Str, b: Str, mask: LaneMask) {
   require lines_differ_only_in(mask, a, b)
 
@@ -39,9 +41,7 @@ proof fn line_leaves_no_trace(a: Str, b: Str, mask: LaneMask) {
     // Both lines are notes, so neither is shared as a blank line.
     note_is_not_blank(a)
     note_is_not_blank(b)
-    if redact_line(a, mask) returns first and redact_line(b, mask) returns second {
-      same_bits_are_equal(first.register, second.register)
-    }
+    note_leaves_no_trace(a, b, mask)
   }
 }
 
