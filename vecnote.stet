@@ -9,7 +9,7 @@
 
 pub module
 
-part decode, encode, report
+part decode, encode, plain_report, redact
 part crash/register_line, crash/report, crash/result, crash/share, crash/text_line, crash/write
 
 // Each proof here is a promise to a user, about how calls compare. The spec functions beside it say

@@ -16,7 +16,7 @@ fn share_line(line: Str, plan: Plan, may_be_cut: Bool) -> SharedLine {
   }
 
   if read_register_line(line, plan) is some(register) {
-    note = redact_line(register.note, register.mask) catch problem {
+    note = redact_note(register.note, register.mask) catch problem {
       return SharedLine { copied: register.head, rest: :withheld(:bad_note(problem)) }
     }
 
@@ -38,7 +38,7 @@ fn share_line(line: Str, plan: Plan, may_be_cut: Bool) -> SharedLine {
 // Whether the note is redacted with the line's mask, or withheld for the problem that it has alone,
 // or because a cut may have taken some of its widths.
 spec fn is_replaced(register: RegisterLine, may_be_cut: Bool, rest: Replacement) -> Bool {
-  if redact_line(register.note, register.mask) returns alone {
+  if redact_note(register.note, register.mask) returns alone {
     if may_be_cut and alone.layout.width_list().sum() < 128 {
       rest is :withheld(:may_be_cut_short)
     } else {
@@ -46,7 +46,7 @@ spec fn is_replaced(register: RegisterLine, may_be_cut: Bool, rest: Replacement)
     }
   } else {
     rest is :withheld(:bad_note(problem))
-      and redact_line(register.note, register.mask) fails alone
+      and redact_note(register.note, register.mask) fails alone
       and problem == alone
   }
 }

@@ -8,7 +8,7 @@ pub proof fn crash_report_leaves_no_trace(a: Str, b: Str, plan: Plan) {
 
   claim redact_crash_report(a, plan) == redact_crash_report(b, plan)
 
-  first_lines_leave_no_trace(a.lines().size, a, b, plan)
+  first_crash_lines_leave_no_trace(a.lines().size, a, b, plan)
 }
 
 spec fn crash_reports_differ_only_in_picked(a: Str, b: Str, plan: Plan) -> Bool {
@@ -27,5 +27,5 @@ spec fn crash_lines_differ_only_in_picked(a: Str, b: Str, plan: Plan) -> Bool {
       and read_register_line(b, plan) is some(second)
       and first.head == second.head
       and first.mask == second.mask
-      and lines_differ_only_in(first.mask, first.note, second.note))
+      and notes_differ_only_in(first.mask, first.note, second.note))
 }

@@ -8,7 +8,7 @@ part of vecnote
 pub proof fn cut_note_shares_no_picked_bit(whole: Str, cut: Str, mask: LaneMask) {
   require whole.starts_with(cut)
 
-  claim if decode(whole) returns original and redact_line(cut, mask) returns shared {
+  claim if decode(whole) returns original and redact_note(cut, mask) returns shared {
     every k in 0..128 {
       if bits.bit(shared.register, k) {
         bits.bit(original.register, k) and not notes.is_picked(original.layout, mask, k)

@@ -1,29 +1,30 @@
-// Promises that a shared report tells nothing of what its picked lanes held.
+// Promises that a shared plain report tells nothing of what its picked lanes held.
 
 part of vecnote
 
-// Two reports that differ only in their picked lanes are shared as the same text.
-pub proof fn picked_lanes_leave_no_trace(a: Str, b: Str, mask: LaneMask) {
+// Two plain reports that differ only in their picked lanes are shared as the same text.
+pub proof fn plain_report_leaves_no_trace(a: Str, b: Str, mask: LaneMask) {
   require a.lines().size == b.lines().size
-  require every index, line in a.lines() { lines_differ_only_in(mask, line, b.lines()[index]) }
+  require every index, line in a.lines() { notes_differ_only_in(mask, line, b.lines()[index]) }
 
   claim (redact_report(a, mask) succeeds) == (redact_report(b, mask) succeeds)
   claim if redact_report(a, mask) returns shared { redact_report(b, mask) == shared }
 
   prove every index, line in a.lines() { is_shared_alike(mask, line, b.lines()[index]) } by {
-    line_leaves_no_trace(line, b.lines()[index], mask)
+    plain_line_leaves_no_trace(line, b.lines()[index], mask)
   }
 
   flat_map_same(
     a.lines(),
-    line => shared_line(line, mask),
+    line => written_plain_line(line, mask),
     b.lines(),
-    line => shared_line(line, mask),
+    line => written_plain_line(line, mask),
   )
 }
 
-// Whether the lines are the same, or are notes that agree on every bit outside the picked lanes.
-spec fn lines_differ_only_in(mask: LaneMask, a: Str, b: Str) -> Bool {
+// Whether the texts are the same, or are good notes that agree on every bit outside the picked
+// lanes.
+spec fn notes_differ_only_in(mask: LaneMask, a: Str, b: Str) -> Bool {
   a == b
     or (decode(a) returns first
       and decode(b) returns second

@@ -13,7 +13,7 @@ fn expect_redaction(text: Str, picked: [Int], expected: Str) {
   expect redact_report(text, LaneMask(picked)) == "{expected}\n"
 }
 
-test "a report has the picked lanes blanked in every note, by that note's own layout" {
+test "a plain report has the picked lanes blanked in every note, by that note's own layout" {
   report = "{sample_text}\n{"f".repeat(32)}:60,2,4\n"
   expect redact_report(report, LaneMask([0, 2])) == """
     01234567000000000000ba9876000000:24,24,48,32
@@ -22,7 +22,7 @@ test "a report has the picked lanes blanked in every note, by that note's own la
     """
 }
 
-test "a report keeps its line numbers, and gets lower-case hex and LF endings" {
+test "a plain report keeps its line numbers, and gets lower-case hex and LF endings" {
   report = "\u{feff}{sample_text.upper_ascii()}\r\n \r\n{sample_text}"
   expect redact_report(report, LaneMask([])) == "{sample_text}\n\n{sample_text}\n"
   expect redact_report("", LaneMask([0])) == ""
@@ -46,7 +46,7 @@ test "what a picked lane held makes no difference to the report that's shared" (
   expect redact_report(encode(note), LaneMask([lane])) == shared
 }
 
-test "a report has zeros above the last lane, however many lanes there are" {
+test "a plain report has zeros above the last lane, however many lanes there are" {
   count = each(0..=128)
   widths = List.filled(count, "1").join(",")
   report = "{"f".repeat(32)}:{widths}"
@@ -57,7 +57,7 @@ test "a report has zeros above the last lane, however many lanes there are" {
   expect redact_report(report, LaneMask([])) == "{kept}:{widths}\n"
 }
 
-test "redaction clears the bits above the last lane, alone or in a report, whatever is picked" {
+test "whatever is picked, redaction clears the bits above the last lane, as it does alone" {
   ones = "f".repeat(32)
   expect_redaction("{hex}:24,24,48", [0], "0000000089abcdeffedcba9876000000:24,24,48")
   expect_redaction("{ones}:1,64,62", [], "7fffffffffffffffffffffffffffffff:1,64,62")
@@ -66,7 +66,7 @@ test "redaction clears the bits above the last lane, alone or in a report, whate
   expect_redaction("{ones}:64,64", [], "{ones}:64,64")
 }
 
-test "a report is rejected at its first line that can't be redacted" {
+test "a plain report is rejected at its first line that can't be redacted" {
   mask = LaneMask([2])
   expect redact_report("{sample_text}\n\nv1 {sample_text}\n?", mask) fails BadLine {
     line_number: 3,
@@ -79,7 +79,7 @@ test "a report is rejected at its first line that can't be redacted" {
   }
 }
 
-test "a line far into a report is rejected with its own number and problem" {
+test "a line far into a plain report is rejected with its own number and problem" {
   pairs = each(2, 5, 128, 33_000)
   before = "{sample_text}\r\n\n".repeat(pairs)
   expect redact_report("{before}{hex}:24,24,48;32\n?", LaneMask([2])) fails bad
@@ -111,7 +111,7 @@ test "a cut-off note is rejected or redacted, wherever the cut is" {
   expect_redaction(sample_text, [2], "01234567000000000000ba9876543210:24,24,48,32")
 }
 
-test "a report that stops inside the picked lane's width shares none of that lane" {
+test "a plain report that stops inside the picked lane's width shares none of that lane" {
   expect redact_report("{sample_text}\n{hex}:24,24,4", LaneMask([2])) == """
     01234567000000000000ba9876543210:24,24,48,32
     00000000000000000000ba9876543210:24,24,4
@@ -119,7 +119,7 @@ test "a report that stops inside the picked lane's width shares none of that lan
     """
 }
 
-test "wherever a report is cut, it's rejected or shares no bit of the whole note's picked lanes" (
+test "wherever a plain report is cut, it's rejected or shares no bit of a picked lane" (
   drawn: List<Width>,
   choices: U128,
   is_padded: Bool,

@@ -11,29 +11,29 @@ proof fn same_bits_are_equal(a: U128, b: U128) {
 // Two notes that differ only in picked lanes are redacted to the same note, or get the same
 // problem.
 proof fn note_leaves_no_trace(a: Str, b: Str, mask: LaneMask) {
-  require lines_differ_only_in(mask, a, b)
+  require notes_differ_only_in(mask, a, b)
 
-  claim if redact_line(a, mask) returns first {
-    redact_line(b, mask) returns second and first == second
+  claim if redact_note(a, mask) returns first {
+    redact_note(b, mask) returns second and first == second
   }
 
-  claim if redact_line(a, mask) fails first {
-    redact_line(b, mask) fails second and first == second
+  claim if redact_note(a, mask) fails first {
+    redact_note(b, mask) fails second and first == second
   }
 
-  if a != b and redact_line(a, mask) returns first and redact_line(b, mask) returns second {
+  if a != b and redact_note(a, mask) returns first and redact_note(b, mask) returns second {
     same_bits_are_equal(first.register, second.register)
   }
 }
 
 spec fn is_shared_alike(mask: LaneMask, a: Str, b: Str) -> Bool {
   a.is_blank() == b.is_blank()
-    and (redact_line(a, mask) succeeds) == (redact_line(b, mask) succeeds)
-    and shared_line(a, mask) == shared_line(b, mask)
+    and (redact_note(a, mask) succeeds) == (redact_note(b, mask) succeeds)
+    and written_plain_line(a, mask) == written_plain_line(b, mask)
 }
 
-proof fn line_leaves_no_trace(a: Str, b: Str, mask: LaneMask) {
-  require lines_differ_only_in(mask, a, b)
+proof fn plain_line_leaves_no_trace(a: Str, b: Str, mask: LaneMask) {
+  require notes_differ_only_in(mask, a, b)
 
   claim is_shared_alike(mask, a, b)
 
@@ -57,7 +57,7 @@ proof fn crash_line_leaves_no_trace(a: Str, b: Str, plan: Plan, may_be_cut: Bool
   }
 }
 
-proof fn first_lines_leave_no_trace(count: Int, a: Str, b: Str, plan: Plan) {
+proof fn first_crash_lines_leave_no_trace(count: Int, a: Str, b: Str, plan: Plan) {
   require crash_reports_differ_only_in_picked(a, b, plan), 0 <= count <= a.lines().size
   decreases count
 
@@ -65,7 +65,7 @@ proof fn first_lines_leave_no_trace(count: Int, a: Str, b: Str, plan: Plan) {
   claim withheld_of_first(count, a, plan) == withheld_of_first(count, b, plan)
 
   if count > 0 {
-    first_lines_leave_no_trace(count - 1, a, b, plan)
+    first_crash_lines_leave_no_trace(count - 1, a, b, plan)
     may_be_cut = is_unended(count - 1, a)
     crash_line_leaves_no_trace(a.lines()[count - 1], b.lines()[count - 1], plan, may_be_cut)
   }
