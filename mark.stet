@@ -75,6 +75,6 @@ proof fn next_picked(mask: LaneMask, lane: Int, next: Int) {
       + signed_decimal(lane)
 }
 
-pub proof fn mark_has_no_sign(mask: LaneMask) {
+pub proof fn mark_has_no_equals(mask: LaneMask) {
   claim every byte in written_mark(mask) { byte != '=' }
 }

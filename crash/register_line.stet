@@ -17,7 +17,7 @@ fn read_register_line(line: Str, plan: Plan) -> RegisterLine? {
   // The note and its mark are what's left, without the spaces at either end.
   claim if result is some(register) and planned_mask(line, plan) is some(picked) {
     end = line.trim_end_chars(spaces).size
-    start = min(line.bytes.skip(sign_of(line) + 1, spaces), end)
+    start = min(line.bytes.skip(equals_position(line) + 1, spaces), end)
     (alone, more) = marks.split_mark(line[start..end])
     register.head == line[..start]
       and register.note == alone
@@ -34,10 +34,11 @@ fn read_register_line(line: Str, plan: Plan) -> RegisterLine? {
 
 // The plan's mask, if the line begins with any spaces, a name from the plan, any spaces, and `=`.
 spec fn planned_mask(line: Str, plan: Plan) -> LaneMask? {
-  if line.get(sign_of(line)) != '=' { return none }
+  if line.get(equals_position(line)) != '=' { return none }
   plan.mask_for(line[name_start_of(line)..name_end_of(line)])
 }
 
+// Where the name starts and ends, and where the `=` is due.
 spec fn name_start_of(line: [u8]) -> Int { line.skip(0, spaces) }
 spec fn name_end_of(line: [u8]) -> Int { line.skip(name_start_of(line), plans.name_chars) }
-spec fn sign_of(line: [u8]) -> Int { line.skip(name_end_of(line), spaces) }
+spec fn equals_position(line: [u8]) -> Int { line.skip(name_end_of(line), spaces) }

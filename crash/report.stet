@@ -17,9 +17,9 @@ pub fn redact_crash_report(report: Str, plan: Plan) -> RedactedCrashReport {
     invariant text == text_of_first(index, report, plan)
     invariant withheld == withheld_of_first(index, report, plan)
 
-    may_be_cut = index == lines.size - 1 and not report.ends_with("\n")
-    shared = share_line(line, plan, may_be_cut)
-    add_line(edit text, shared)
+    is_unended = index == lines.size - 1 and not report.ends_with("\n")
+    shared = share_crash_line(line, plan, is_unended)
+    add_crash_line(edit text, shared)
     if shared.rest is :withheld(reason) {
       withheld.push(WithheldLine { line_number: index + 1, reason })
     }
@@ -33,7 +33,7 @@ spec fn text_of_first(count: Int, report: Str, plan: Plan) -> [u8] {
   require 0 <= count <= report.lines().size
 
   if count == 0 { return [] }
-  text_of_first(count - 1, report, plan) + written_line(shared_at(count - 1, report, plan))
+  text_of_first(count - 1, report, plan) + written_crash_line(shared_at(count - 1, report, plan))
 }
 
 // Those of the report's first lines that are listed as withheld.
@@ -47,13 +47,13 @@ spec fn withheld_of_first(count: Int, report: Str, plan: Plan) -> [WithheldLine]
 }
 
 // What's shared of the report's line at this index.
-spec fn shared_at(index: Int, report: Str, plan: Plan) -> SharedLine {
+spec fn shared_at(index: Int, report: Str, plan: Plan) -> SharedCrashLine {
   require 0 <= index < report.lines().size
 
-  share_line(report.lines()[index], plan, is_unended(index, report))
+  share_crash_line(report.lines()[index], plan, is_unended_at(index, report))
 }
 
 // Whether this is the last line and has no line ending, so that it may have been cut short.
-spec fn is_unended(index: Int, report: Str) -> Bool {
+spec fn is_unended_at(index: Int, report: Str) -> Bool {
   index == report.lines().size - 1 and not report.ends_with("\n")
 }

@@ -8,8 +8,8 @@ const max_hex_run = 16
 // A time or a PCI address has up to this many before a colon and a digit, so it's shared too.
 const max_note_tail = 4
 
-fn may_hold_register(text: [u8], may_be_cut: Bool) -> Bool {
-  claim result == is_unsafe_text(text, may_be_cut)
+fn may_hold_register(text: [u8], is_unended: Bool) -> Bool {
+  claim result == is_unsafe_text(text, is_unended)
 
   // In UTF-16, zero bytes come between a register's digits.
   if text.has(0) { return true }
@@ -31,16 +31,16 @@ fn may_hold_register(text: [u8], may_be_cut: Bool) -> Bool {
     if digits > max_hex_run or text[at + 1..] is [':', '0'..='9', ..] { return true }
   }
 
-  may_be_cut and digits > 0
+  is_unended and digits > 0
 }
 
 // Whether the text has a zero byte, a long run of hex or a note's tail, or may have been cut inside
 // a run.
-spec fn is_unsafe_text(text: [u8], may_be_cut: Bool) -> Bool {
+spec fn is_unsafe_text(text: [u8], is_unended: Bool) -> Bool {
   text.has(0)
     or (any end in 0..=text.size { run_before(text, end) > 16 })
     or (any colon in 0..text.size { is_note_tail(text, colon) })
-    or (may_be_cut and run_before(text, text.size) > 0)
+    or (is_unended and run_before(text, text.size) > 0)
 }
 
 // How many digits are in the run of hex that goes up to `end`, or 0 if none does. A run goes on

@@ -2,8 +2,8 @@
 
 part of vecnote
 
-fn add_line(edit out: Text, line: SharedLine) {
-  claim out == old out + written_line(line)
+fn add_crash_line(edit out: Text, line: SharedCrashLine) {
+  claim out == old out + written_crash_line(line)
 
   out.add(line.copied)
   match line.rest {
@@ -18,7 +18,7 @@ fn add_line(edit out: Text, line: SharedLine) {
   out.push('\n')
 }
 
-spec fn written_line(line: SharedLine) -> [u8] {
+spec fn written_crash_line(line: SharedCrashLine) -> [u8] {
   rest = match line.rest {
     :nothing => []
     :redacted(note, mask) => written(note) + marks.written_mark(mask)

@@ -7,14 +7,14 @@ pub proof fn cut_crash_report_shares_no_secret(whole: Str, cut: Str, plan: Plan,
   require whole.starts_with(cut), 0 <= index < cut.lines().size
 
   spec line = cut.lines()[index]
-  spec may_be_cut = is_unended(index, cut)
+  spec is_unended = is_unended_at(index, cut)
   claim index < whole.lines().size
-  claim copies_no_note(whole.lines()[index], share_line(line, plan, may_be_cut))
-  claim shares_no_picked_bit(whole.lines()[index], share_line(line, plan, may_be_cut), plan)
+  claim copies_no_note(whole.lines()[index], share_crash_line(line, plan, is_unended))
+  claim shares_no_picked_bit(whole.lines()[index], share_crash_line(line, plan, is_unended), plan)
 
   lines_are_cut(whole, cut, index)
-  cut_line_copies_no_note(whole.lines()[index], line, plan, may_be_cut)
-  cut_line_shares_no_picked_bit(whole.lines()[index], line, plan, may_be_cut)
+  cut_line_copies_no_note(whole.lines()[index], line, plan, is_unended)
+  cut_line_shares_no_picked_bit(whole.lines()[index], line, plan, is_unended)
 }
 
 // Wherever a crash report is cut, each note that's shared is true to the whole line's note.
@@ -22,16 +22,16 @@ pub proof fn cut_crash_report_shows_no_false_lane(whole: Str, cut: Str, plan: Pl
   require whole.starts_with(cut), 0 <= index < cut.lines().size
 
   spec line = cut.lines()[index]
-  spec may_be_cut = is_unended(index, cut)
+  spec is_unended = is_unended_at(index, cut)
   claim index < whole.lines().size
-  claim shows_no_false_lane(whole.lines()[index], share_line(line, plan, may_be_cut), plan)
+  claim shows_no_false_lane(whole.lines()[index], share_crash_line(line, plan, is_unended), plan)
 
   lines_are_cut(whole, cut, index)
-  cut_line_shows_no_false_lane(whole.lines()[index], line, plan, may_be_cut)
+  cut_line_shows_no_false_lane(whole.lines()[index], line, plan, is_unended)
 }
 
 // Whether what's copied is the start of the whole line, and stops before any note's hex in it.
-spec fn copies_no_note(whole: Str, shared: SharedLine) -> Bool {
+spec fn copies_no_note(whole: Str, shared: SharedCrashLine) -> Bool {
   is_line_prefix(whole, shared.copied)
     and every at in 0..shared.copied.size { not is_note_hex(whole, at) }
 }
@@ -55,7 +55,7 @@ spec fn is_split_hex(text: [u8], start: Int) -> Bool {
 
 // Whether a note is only shared from a register line, and without the lanes that the plan picks in
 // the whole note. Any bit that's set was set there too, so none was moved out of those lanes.
-spec fn shares_no_picked_bit(whole: Str, shared: SharedLine, plan: Plan) -> Bool {
+spec fn shares_no_picked_bit(whole: Str, shared: SharedCrashLine, plan: Plan) -> Bool {
   :redacted(note, _) = shared.rest else return true
   register = read_register_line(whole, plan) else return false
   planned = planned_mask(whole, plan) else return false
@@ -72,7 +72,7 @@ spec fn shares_no_picked_bit(whole: Str, shared: SharedLine, plan: Plan) -> Bool
 
 // Whether a good note that's shared has all of its widths, and each lane has its true value unless
 // it's marked as blanked.
-spec fn shows_no_false_lane(whole: Str, shared: SharedLine, plan: Plan) -> Bool {
+spec fn shows_no_false_lane(whole: Str, shared: SharedCrashLine, plan: Plan) -> Bool {
   :redacted(note, marked) = shared.rest else return true
   register = read_register_line(whole, plan) else return false
   if decode(register.note) returns original { note.is_redaction_of(original, marked) } else { true }

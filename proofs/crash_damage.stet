@@ -13,14 +13,14 @@ pub proof fn damaged_note_in_text_is_withheld(
   lost: Int,
   added: [u8],
   plan: Plan,
-  may_be_cut: Bool,
+  is_unended: Bool,
 ) {
   require has_lanes(note), 0 <= lost <= 1, 0 <= at <= note.size - lost
   require line.bytes == before + note[..at] + added + note[at + lost..] + after
   require planned_mask(line, plan) is none
 
-  claim share_line(line, plan, may_be_cut)
-    == SharedLine { copied: "", rest: :withheld(:may_hold_register) }
+  claim share_crash_line(line, plan, is_unended)
+    == SharedCrashLine { copied: "", rest: :withheld(:may_hold_register) }
 
   // Either 17 digits come before the damage, or the last 5 and the widths come after it.
   if at >= 18 {
@@ -35,23 +35,23 @@ pub proof fn damaged_note_in_text_is_withheld(
 
 // If a register line is wrapped, its first part has none of the note copied, and shares no bit of a
 // lane that the plan picks.
-pub proof fn start_of_line_shares_no_secret(whole: Str, start: Str, plan: Plan, may_be_cut: Bool) {
+pub proof fn start_of_line_shares_no_secret(whole: Str, start: Str, plan: Plan, is_unended: Bool) {
   require whole.starts_with(start)
 
-  spec shared = share_line(start, plan, may_be_cut)
+  spec shared = share_crash_line(start, plan, is_unended)
   claim if read_register_line(whole, plan) is some(register) {
     register.head.starts_with(shared.copied) and shares_no_picked_bit(whole, shared, plan)
   }
 
-  cut_line_shares_no_picked_bit(whole, start, plan, may_be_cut)
+  cut_line_shares_no_picked_bit(whole, start, plan, is_unended)
 }
 
 // If a register line is wrapped or loses its start, what's left has at most the note's last 4 hex
 // digits copied, and shares no other bit of a lane that the plan picks.
-pub proof fn end_of_line_shares_no_secret(whole: Str, end: Str, plan: Plan, may_be_cut: Bool) {
+pub proof fn end_of_line_shares_no_secret(whole: Str, end: Str, plan: Plan, is_unended: Bool) {
   require whole.ends_with(end), not has_laxer_ending(whole, plan)
 
-  spec shared = share_line(end, plan, may_be_cut)
+  spec shared = share_crash_line(end, plan, is_unended)
   spec lost = whole.size - end.size
   claim if read_register_line(whole, plan) is some(register) and has_lanes(register.note) {
     colon = register.head.size + colon_of(register.note)

@@ -25,23 +25,23 @@ fn note_by_model(rest: Str, picked: [Int]) -> (Text, Int) {
 }
 
 // Tries each of the plan's names at the start of the line.
-fn line_by_model(line: Str, has_ending: Bool) -> (Text, WithheldReason?) {
+fn line_by_model(line: Str, is_unended: Bool) -> (Text, WithheldReason?) {
   if line.is_blank() { return ("", none) }
   blanks = ascii_set("\t ")
   for (name, picked) in planned {
     after_name = line.trim_start_chars(blanks).strip_prefix(name) else continue
-    after_sign = after_name.trim_chars(blanks).strip_prefix("=") else continue
-    rest = after_sign.trim_start_chars(blanks)
+    after_equals = after_name.trim_chars(blanks).strip_prefix("=") else continue
+    rest = after_equals.trim_start_chars(blanks)
     head = line.trim_end_chars(blanks).trim_suffix(rest)
     (note, width) = note_by_model(rest, picked) catch problem {
       return ("{head}[withheld]", :bad_note(problem))
     }
 
-    if not has_ending and width < 128 { return ("{head}[withheld]", :may_be_cut_short) }
+    if is_unended and width < 128 { return ("{head}[withheld]", :may_be_cut_short) }
     return (head + note, none)
   }
 
-  if is_unsafe_by_model(line, has_ending) { return ("[withheld]", :may_hold_register) }
+  if is_unsafe_by_model(line, is_unended) { return ("[withheld]", :may_hold_register) }
   (line, none)
 }
 
@@ -51,7 +51,7 @@ fn runs_by_model(text: [u8]) -> List<Int> {
   shape.replace("_", "").split(' ').map(part => part.size)
 }
 
-fn is_unsafe_by_model(line: Str, has_ending: Bool) -> Bool {
+fn is_unsafe_by_model(line: Str, is_unended: Bool) -> Bool {
   parts = line.split(':').list()
   for at in 1..parts.size {
     starts_widths = parts[at].get(0) is some(byte) and byte.is_digit()
@@ -61,14 +61,14 @@ fn is_unsafe_by_model(line: Str, has_ending: Bool) -> Bool {
   }
 
   runs = runs_by_model(line)
-  line.contains("\u{0}") or runs.any(run => run > 16) or (not has_ending and runs.last() != 0)
+  line.contains("\u{0}") or runs.any(run => run > 16) or (is_unended and runs.last() != 0)
 }
 
 fn report_by_model(report: Str) -> RedactedCrashReport {
   var shared = RedactedCrashReport { text: "", withheld: [] }
   for index, whole in report.trim_prefix("\u{feff}").split_inclusive('\n') {
     line = whole.strip_suffix("\r\n") else whole.trim_suffix("\n")
-    (text, why) = line_by_model(line, line != whole)
+    (text, why) = line_by_model(line, line == whole)
     shared.text.add("{text}\n")
     if why is some(reason) {
       shared.withheld.push(WithheldLine { line_number: index + 1, reason })
@@ -80,7 +80,7 @@ fn report_by_model(report: Str) -> RedactedCrashReport {
 
 const indents: List<Text> = ["", "", " ", "\t ", "\u{feff}", "saved "]
 const names: List<Text> = ["v1", "v12", "acc", "v2", "V1", ""]
-const signs: List<Text> = ["=", " = ", "\t=  ", " ", "==", ""]
+const separators: List<Text> = ["=", " = ", "\t=  ", " ", "==", ""]
 const values: List<Text> = [hex, hex, hex.upper_ascii(), hex[..16], hex[..17], ""]
 
 const split_values: List<Text> = [
@@ -105,7 +105,7 @@ test "a report of drawn lines, cut anywhere, gets the answer that a slow model g
   var report = ""
   for index, line in lines {
     hexes = if are_split[index] { split_values } else { values }
-    pieces = [indents, names, signs, hexes, layouts, tails, endings]
+    pieces = [indents, names, separators, hexes, layouts, tails, endings]
     for at, choice in line { report.add(pieces[at][choice]) }
   }
 

@@ -80,7 +80,7 @@ test "anything else after the widths makes the note malformed" {
   ])
 }
 
-test "a second register or zero bytes after a note make it malformed, and don't make the line text" {
+test "a line with a second register or zero bytes after its note is still a register line" {
   ending = each(" acc = {hex}:64,64", "\u{0}\u{0}")
   expect_shared("v1 = {hex}:24,24,48,32{ending}\n", "v1 = [withheld]\n", [
     (1, :bad_note(:bad_layout(44))),

@@ -4,8 +4,8 @@ part of vecnote
 
 // Whether `cut` is the whole line, or is a prefix of it that has no line ending. This says more
 // than is_line_prefix, which also allows a prefix that's followed by a line ending, as in a wrap.
-spec fn is_whole_or_unended_prefix(whole: [u8], cut: [u8], may_be_cut: Bool) -> Bool {
-  is_line_prefix(whole, cut) and (may_be_cut or cut.size == whole.size)
+spec fn is_whole_or_unended_prefix(whole: [u8], cut: [u8], is_unended: Bool) -> Bool {
+  is_line_prefix(whole, cut) and (is_unended or cut.size == whole.size)
 }
 
 // A cut only changes the last line that's left, and only if that has lost its ending.
@@ -13,7 +13,11 @@ proof fn lines_are_cut(whole: Str, cut: Str, index: Int) {
   require whole.starts_with(cut), 0 <= index < cut.lines().size
 
   claim index < whole.lines().size
-  claim is_whole_or_unended_prefix(whole.lines()[index], cut.lines()[index], is_unended(index, cut))
+  claim is_whole_or_unended_prefix(
+    whole.lines()[index],
+    cut.lines()[index],
+    is_unended_at(index, cut),
+  )
 
   byte_lines_are_cut(whole, cut, index)
 }
@@ -35,15 +39,15 @@ proof fn byte_lines_are_cut(whole: [u8], cut: [u8], index: Int) {
   }
 }
 
-proof fn cut_line_copies_no_note(whole: Str, cut: Str, plan: Plan, may_be_cut: Bool) {
-  require is_whole_or_unended_prefix(whole, cut, may_be_cut)
+proof fn cut_line_copies_no_note(whole: Str, cut: Str, plan: Plan, is_unended: Bool) {
+  require is_whole_or_unended_prefix(whole, cut, is_unended)
 
-  claim copies_no_note(whole, share_line(cut, plan, may_be_cut))
+  claim copies_no_note(whole, share_crash_line(cut, plan, is_unended))
 
   prove every at in 0..cut.size {
-    if is_note_hex(whole, at) { is_unsafe_text(cut, may_be_cut) }
+    if is_note_hex(whole, at) { is_unsafe_text(cut, is_unended) }
   } by {
-    cut_hex_is_unsafe(whole, cut, may_be_cut, at)
+    cut_hex_is_unsafe(whole, cut, is_unended, at)
   }
 
   head_has_no_note(whole, cut, plan)
@@ -51,12 +55,12 @@ proof fn cut_line_copies_no_note(whole: Str, cut: Str, plan: Plan, may_be_cut: B
 
 // Text is withheld if it has any of a note's hex: either 18 characters of it are left, or the cut
 // is in them.
-proof fn cut_hex_is_unsafe(whole: [u8], cut: [u8], may_be_cut: Bool, start: Int) {
-  require is_whole_or_unended_prefix(whole, cut, may_be_cut),
+proof fn cut_hex_is_unsafe(whole: [u8], cut: [u8], is_unended: Bool, start: Int) {
+  require is_whole_or_unended_prefix(whole, cut, is_unended),
     is_note_hex(whole, start),
     start < cut.size
 
-  claim is_unsafe_text(cut, may_be_cut)
+  claim is_unsafe_text(cut, is_unended)
 
   run_has_its_digits(cut, start, min(start + 18, cut.size))
 }
@@ -76,10 +80,10 @@ proof fn head_has_no_note(whole: Str, cut: Str, plan: Plan) {
   }
 }
 
-proof fn cut_line_shares_no_picked_bit(whole: Str, cut: Str, plan: Plan, may_be_cut: Bool) {
+proof fn cut_line_shares_no_picked_bit(whole: Str, cut: Str, plan: Plan, is_unended: Bool) {
   require is_line_prefix(whole, cut)
 
-  claim shares_no_picked_bit(whole, share_line(cut, plan, may_be_cut), plan)
+  claim shares_no_picked_bit(whole, share_crash_line(cut, plan, is_unended), plan)
 
   if read_register_line(cut, plan) is some(left) and decode(left.note) succeeds {
     cut_note_is_the_start(whole, cut, plan)
@@ -89,12 +93,12 @@ proof fn cut_line_shares_no_picked_bit(whole: Str, cut: Str, plan: Plan, may_be_
   }
 }
 
-proof fn cut_line_shows_no_false_lane(whole: Str, cut: Str, plan: Plan, may_be_cut: Bool) {
-  require is_whole_or_unended_prefix(whole, cut, may_be_cut)
+proof fn cut_line_shows_no_false_lane(whole: Str, cut: Str, plan: Plan, is_unended: Bool) {
+  require is_whole_or_unended_prefix(whole, cut, is_unended)
 
-  claim shows_no_false_lane(whole, share_line(cut, plan, may_be_cut), plan)
+  claim shows_no_false_lane(whole, share_crash_line(cut, plan, is_unended), plan)
 
-  if may_be_cut and read_register_line(cut, plan) is some(left) and decode(left.note) succeeds {
+  if is_unended and read_register_line(cut, plan) is some(left) and decode(left.note) succeeds {
     cut_note_is_the_start(whole, cut, plan)
     if read_register_line(whole, plan) is some(register) {
       full_note_was_not_cut(register.note, left.note)
@@ -114,7 +118,7 @@ proof fn cut_note_is_the_start(whole: Str, cut: Str, plan: Plan) {
 
   if read_register_line(cut, plan) is some(left) and decode(left.note) succeeds {
     cut_register_is_the_same(whole, cut, plan)
-    note_has_no_space_or_sign(left.note)
+    note_has_no_space_or_equals(left.note)
     note_is_in_its_line(cut, plan)
   }
 }
@@ -122,5 +126,6 @@ proof fn cut_note_is_the_start(whole: Str, cut: Str, plan: Plan) {
 proof fn cut_register_is_the_same(whole: Str, cut: Str, plan: Plan) {
   require is_line_prefix(whole, cut), planned_mask(cut, plan) is not none
 
-  claim sign_of(whole) == sign_of(cut) and planned_mask(whole, plan) == planned_mask(cut, plan)
+  claim equals_position(whole) == equals_position(cut)
+    and planned_mask(whole, plan) == planned_mask(cut, plan)
 }

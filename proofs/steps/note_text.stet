@@ -26,16 +26,16 @@ proof fn note_is_not_blank(line: Str) {
   claim not line.is_blank()
 }
 
-proof fn note_has_no_space_or_sign(note: Str) {
+proof fn note_has_no_space_or_equals(note: Str) {
   require decode(note) succeeds
 
   claim note.size > 0 and every byte in note.bytes { byte > ' ' and byte != '=' }
 
   start = colon_of(note) + 1
-  if note.size > start { widths_have_no_space_or_sign(none, note[start..]) }
+  if note.size > start { widths_have_no_space_or_equals(none, note[start..]) }
 }
 
-proof fn widths_have_no_space_or_sign(so_far: Int?, text: [u8]) {
+proof fn widths_have_no_space_or_equals(so_far: Int?, text: [u8]) {
   require (so_far else 0) >= 0, widths_after(so_far, text) is not none
   decreases text.size
 
@@ -43,6 +43,6 @@ proof fn widths_have_no_space_or_sign(so_far: Int?, text: [u8]) {
 
   if text.size > 0 {
     next: Int? = if '0' <= text[0] <= '9' { (so_far else 0) * 10 + text[0] - '0' } else { none }
-    widths_have_no_space_or_sign(next, text[1..])
+    widths_have_no_space_or_equals(next, text[1..])
   }
 }

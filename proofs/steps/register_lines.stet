@@ -13,17 +13,17 @@ proof fn note_is_in_its_line(line: Str, plan: Plan) {
   }
 }
 
-proof fn line_has_one_sign(line: Str, plan: Plan) {
+proof fn line_has_one_equals(line: Str, plan: Plan) {
   require read_register_line(line, plan) is some(register) and decode(register.note) succeeds
 
-  claim every at in 0..line.size { line[at] != '=' or at == sign_of(line) }
+  claim every at in 0..line.size { line[at] != '=' or at == equals_position(line) }
 
   if read_register_line(line, plan) is some(register) {
-    note_has_no_space_or_sign(register.note)
+    note_has_no_space_or_equals(register.note)
     last = line.trim_end_chars(spaces).size
     rest = line[register.head.size..last]
     (note, marked) = marks.split_mark(rest)
-    marks.mark_has_no_sign(marked)
+    marks.mark_has_no_equals(marked)
     prove every byte in rest.bytes { byte != '=' }
   }
 }
@@ -44,9 +44,9 @@ proof fn end_has_the_same_note(whole: Str, end: Str, plan: Plan) {
     }
 
   lost = whole.size - end.size
-  prove whole[lost + sign_of(end)] == '='
-  line_has_one_sign(whole, plan)
-  prove lost + sign_of(end) == sign_of(whole)
+  prove whole[lost + equals_position(end)] == '='
+  line_has_one_equals(whole, plan)
+  prove lost + equals_position(end) == equals_position(whole)
   prove lost + name_end_of(end) == name_end_of(whole)
   prove name_start_of(whole) <= lost + name_start_of(end)
 }

@@ -45,10 +45,10 @@ proof fn plain_line_leaves_no_trace(a: Str, b: Str, mask: LaneMask) {
   }
 }
 
-proof fn crash_line_leaves_no_trace(a: Str, b: Str, plan: Plan, may_be_cut: Bool) {
+proof fn crash_line_leaves_no_trace(a: Str, b: Str, plan: Plan, is_unended: Bool) {
   require crash_lines_differ_only_in_picked(a, b, plan)
 
-  claim share_line(a, plan, may_be_cut) == share_line(b, plan, may_be_cut)
+  claim share_crash_line(a, plan, is_unended) == share_crash_line(b, plan, is_unended)
 
   if a != b
       and read_register_line(a, plan) is some(first)
@@ -66,7 +66,7 @@ proof fn first_crash_lines_leave_no_trace(count: Int, a: Str, b: Str, plan: Plan
 
   if count > 0 {
     first_crash_lines_leave_no_trace(count - 1, a, b, plan)
-    may_be_cut = is_unended(count - 1, a)
-    crash_line_leaves_no_trace(a.lines()[count - 1], b.lines()[count - 1], plan, may_be_cut)
+    is_unended = is_unended_at(count - 1, a)
+    crash_line_leaves_no_trace(a.lines()[count - 1], b.lines()[count - 1], plan, is_unended)
   }
 }
